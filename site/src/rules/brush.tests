@@ -1,0 +1,62 @@
+import ./vector { at }
+
+fn hold(edit brush: Brush, target: Vector, ticks: Int, is_pressing: Bool = true) {
+  for _ in 0..ticks { brush.follow(Hand { target, is_pressing }) }
+}
+
+fn landed_at(place: Vector) -> Brush {
+  var brush = Brush(place)
+  hold(edit brush, place, 1)
+  brush
+}
+
+// The longest bristle, which is in the middle of the head.
+fn point_of(brush: Brush) -> Vector { brush.bristles[bristle_count - 1].tip }
+
+test "the bristles trail behind a stroke, and hang under the head once it's lifted" {
+  var brush = landed_at(at(100.0, 300.0))
+  hold(edit brush, at(400.0, 300.0), 90)
+  expect brush.head.distance_to(at(400.0, 300.0)) < 1.0
+
+  // That bristle is 54 long and rooted 2 ahead of the center, and the head skids 2.5 past its goal.
+  expect point_of(brush).distance_to(at(350.5, 300.0)) < 1.0
+  hold(edit brush, at(400.0, 300.0), 20, is_pressing: false)
+  expect point_of(brush).distance_to(brush.head) < 4.0
+}
+
+test "the bristles cut inside a turn" {
+  center = at(400.0, 300.0)
+  var brush = landed_at(center + at(90.0, 0.0))
+  for step in 0..600 {
+    hold(edit brush, center + Vector.polar(F64(step) / 60.0, 90.0), 1)
+  }
+
+  // A line 54 long that's pulled round a circle of radius 90 runs round one of radius 72.
+  expect brush.head.distance_to(center).is_near(90.0, 1.0)
+  expect point_of(brush).distance_to(center).is_near(72.0, 3.0)
+}
+
+test "a brush that's pressed from far away lands only when it arrives" {
+  var brush = Brush(at(100.0, 100.0))
+  hold(edit brush, at(800.0, 100.0), 30)
+  expect brush.touches(1.0).is_empty()
+  hold(edit brush, at(800.0, 100.0), 30)
+  expect brush.touches(1.0).size == 540
+}
+
+test "fewer bristles mark the ground as the brush runs low, but some always do" {
+  brush = landed_at(at(100.0, 100.0))
+  expect [0.18, 0.1, 0.0].map(fullness => brush.touches(fullness).size) == [540, 324, 108]
+}
+
+test "the head stays in the courtyard, and never jumps" (moves: List<(i16, i16, Bool)>) {
+  var brush = Brush(at(100.0, 100.0))
+  for (x, y, is_pressing) in moves {
+    for _ in 0..10 {
+      before = brush.head
+      brush.follow(Hand { target: at(F64(x), F64(y)), is_pressing })
+      expect grid.cell_at(brush.head) is not none
+      expect brush.head.distance_to(before) < 16.0
+    }
+  }
+}

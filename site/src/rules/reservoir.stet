@@ -1,0 +1,57 @@
+// The water that the brush holds. Nothing else in the game wets the paving.
+import ./drying { Water }
+import ./grid { Cell, cell_count }
+import ./paving { Paving }
+
+// This is 400 milliliters.
+pub const capacity = 400_000_000
+
+pub type Reservoir { pub readonly water: Water }
+  claim @water <= capacity
+
+pub fn Reservoir.full() -> Reservoir { Reservoir { water: capacity } }
+
+pub fn Reservoir.soak_up(edit self, amount: Water) {
+  claim @water == min(capacity, old @water + amount)
+
+  @water += min(amount, capacity - @water)
+}
+
+// Gives `share` to each cell that's touched, for as long as the water lasts. A cell that's listed
+// twice gets two shares.
+pub fn Reservoir.give(edit self, edit paving: Paving, touched: [Cell], share: Water) {
+  claim @water == max(0, old @water - share * touched.size)
+  claim paving.water.sum() - old paving.water.sum() == old @water - @water
+  claim every cell in 0..cell_count {
+    paving.water[cell] == old paving.water[cell] or touched.has(cell)
+  }
+
+  claim paving.sun == old paving.sun and paving.stone_at == old paving.stone_at
+
+  for cell in touched {
+    amount = min(share, @water)
+    @water -= amount
+    paving.wet(cell, amount)
+  }
+}
+
+pub const top_speed = 600
+
+// In units a second.
+pub type Speed = Int where 0 <= it <= top_speed
+
+// The share that runs from a bristle at each touch. It's more at low speed, and a slow bristle also
+// touches the same cell more often.
+pub fn seep(speed: Speed) -> Water { 2700 - 2 * speed }
+
+pub proof fn slower_gives_more(slow: Speed, fast: Speed) {
+  claim if slow < fast { seep(slow) > seep(fast) > 0 }
+}
+
+test "the last of the water goes to the cells that are touched first" {
+  var paving = Paving(List.filled(cell_count, 0), [50])
+  var reservoir = Reservoir { water: 350 }
+  reservoir.give(edit paving, [2, 0, 2, 3, 1], 100)
+  expect paving.water[..5] == [100, 0, 200, 50, 0]
+  expect reservoir.water == 0
+}
