@@ -1,0 +1,73 @@
+// A photograph from the balcony, and its score.
+import ./design { Design }
+import ./drying { Water }
+import ./grid { cell_count }
+import ./paving { Paving }
+
+// A cell with this much water is half as dark as a puddle.
+const half_dark = 110_000
+
+// How dark water makes a cell. Even the last trace of it shows.
+pub fn darkness_of(water: Water) -> u8 {
+  claim (result > 0) == (water > 0)
+
+  if water == 0 { 0 } else { u8(255 - 254 * half_dark / (water + half_dark)) }
+}
+
+pub type Photo { pub readonly darkness: List<u8> }
+  claim @darkness.size == cell_count
+
+pub fn Photo.of(paving: Paving) -> Photo {
+  claim every cell in 0..cell_count { (result.darkness[cell] > 0) == (paving.water[cell] > 0) }
+
+  Photo { darkness: paving.water.map(darkness_of) }
+}
+
+// `hits` are the wet cells in the design, and `spills` are the wet cells outside it.
+pub data Tally { hits: Int, spills: Int, design_size: Int }
+
+pub fn Photo.tally(self, design: Design) -> Tally {
+  spec cells = range_list(0, cell_count)
+  claim result.hits == cells.count(cell => @darkness[cell] > 0 and design.covers[cell])
+  claim result.spills == cells.count(cell => @darkness[cell] > 0 and not design.covers[cell])
+  claim result.design_size == cells.count(cell => design.covers[cell])
+
+  var hits = 0, spills = 0, design_size = 0
+  for cell in 0..cell_count {
+    is_wet = @darkness[cell] > 0
+    if design.covers[cell] {
+      design_size += 1
+      if is_wet { hits += 1 }
+    } else if is_wet {
+      spills += 1
+    }
+  }
+
+  Tally { hits, spills, design_size }
+}
+
+pub fn Tally.score(self) -> Int { @hits - @spills }
+
+// The score as a percentage of the design's cells that each star asks for.
+pub const star_percents = [30, 50, 70]
+
+pub fn Tally.score_for(self, percent: Int) -> Int { (@design_size * percent).ceil_div(100) }
+
+pub fn Tally.stars(self) -> Int {
+  star_percents.count(percent => @score() >= @score_for(percent))
+}
+
+// The brief's rule, from the water on the stones to the score.
+pub proof fn scores_the_wet_cells(paving: Paving, design: Design) {
+  spec cells = range_list(0, cell_count)
+  claim Photo.of(paving).tally(design).score()
+    == cells.count(cell => paving.water[cell] > 0 and design.covers[cell])
+      - cells.count(cell => paving.water[cell] > 0 and not design.covers[cell])
+}
+
+// No photograph scores more than a perfect one, and dry stones score nothing.
+pub proof fn is_fair(photo: Photo, design: Design) {
+  spec tally = photo.tally(design)
+  claim tally.score() <= tally.design_size
+  claim if photo.darkness.all(darkness => darkness == 0) { tally.score() == 0 }
+}
