@@ -26,6 +26,7 @@ pub fn Reservoir.give(edit self, edit paving: Paving, touched: [Cell], share: Wa
     paving.water[cell] == old paving.water[cell] or touched.has(cell)
   }
 
+  claim if old @water == 0 { paving.water == old paving.water }
   claim paving.sun == old paving.sun and paving.stone_at == old paving.stone_at
 
   for cell in touched {

@@ -1,0 +1,79 @@
+import ./light { Light }
+import ./places { Place }
+import ./vector { Vector, at }
+
+fn under(light: Light) -> Round { Round(Courtyard { ..Place.circle.courtyard(), light }) }
+
+fn hold(edit round: Round, target: Vector, ticks: Int, is_pressing: Bool = false) {
+  for _ in 0..ticks { round.step(Hand { target, is_pressing }) }
+}
+
+fn water_at(round: Round, x: F64, y: F64) -> Int {
+  round.paving.water[grid.cell_at(at(x, y)) else panic("that's outside the courtyard")]
+}
+
+// Paints from left to right along y = 200, and lifts the brush.
+fn stroke_at(speed: Int) -> Round {
+  var round = under(Light { strength: 0 })
+  hold(edit round, at(200.0, 200.0), 60)
+  for tick in 0..500 * ticks_per_second / speed {
+    hold(edit round, at(200.0 + F64(tick * speed) / 60.0, 200.0), 1, is_pressing: true)
+  }
+
+  round
+}
+
+// Paints in circles, and counts the ticks until the brush is empty.
+fn ticks_to_empty(speed: F64) -> Int {
+  var round = under(Light { strength: 0 })
+  hold(edit round, at(700.0, 300.0), 60)
+  while round.reservoir.water > 0 {
+    angle = F64(round.ticks - 60) / 60.0 * speed / 200.0
+    hold(edit round, at(500.0, 300.0) + Vector.polar(angle, 200.0), 1, is_pressing: true)
+  }
+
+  round.ticks - 60
+}
+
+test "a slow stroke is wetter all along than a quick one" {
+  (slow, quick) = (stroke_at(150), stroke_at(400))
+  for x in 250..600 by 10 {
+    expect water_at(slow, F64(x), 200.0) > water_at(quick, F64(x), 200.0)
+  }
+}
+
+test "a slow brush is empty sooner, by the clock as well as by distance" {
+  expect ticks_to_empty(0.0) < ticks_to_empty(150.0) < ticks_to_empty(400.0)
+}
+
+test "a stroke is solid, and about as wide as the brush" {
+  round = stroke_at(each(100, 300, 550))
+  for x in 260..600 by 4 {
+    for y in 186..=214 by 4 { expect water_at(round, F64(x), F64(y)) > 0 }
+    expect water_at(round, F64(x), 174.0) == 0 and water_at(round, F64(x), 226.0) == 0
+  }
+}
+
+test "the bucket fills an empty brush in half a second, and isn't painted under" {
+  var round = under(Light { strength: 0 })
+  bucket = round.courtyard.bucket
+
+  // Most of the bristles trail over the bucket here, so the brush takes long to empty.
+  hold(edit round, bucket + at(55.0, 0.0), 40 * ticks_per_second, is_pressing: true)
+  expect round.reservoir.water == 0
+  expect water_at(round, bucket.x + 55.0, bucket.y) > 0
+  expect water_at(round, bucket.x + 40.0, bucket.y) == 0
+  while not round.is_dipping() { hold(edit round, bucket, 1) }
+  hold(edit round, bucket, 28)
+  expect round.reservoir.water < capacity
+  hold(edit round, bucket, 1)
+  expect round.reservoir.water == capacity
+}
+
+test "a cloud changes the sun on the stones as it passes" {
+  var round = under(Light { strength: 100, has_cloud: true })
+  sun_on_sides = (round.paving.sun_at(90 * 240), round.paving.sun_at(90 * 240 + 200))
+  expect sun_on_sides == (15, 100)
+  hold(edit round, at(0.0, 0.0), 30 * ticks_per_second)
+  expect (round.paving.sun_at(90 * 240), round.paving.sun_at(90 * 240 + 200)) == (100, 15)
+}
