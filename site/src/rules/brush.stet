@@ -22,7 +22,7 @@ const carrying_speed = 950.0
 const landing_reach = 34.0
 
 // The bristles of a brush that's less full than this run dry one by one.
-const running_low = 0.18
+pub const running_low = 0.18
 
 // What the painter is asking for.
 pub data Hand { target: Vector, is_pressing: Bool = false }
@@ -74,13 +74,16 @@ pub fn Brush.follow(edit self, hand: Hand) {
 }
 
 // On the ground, a tip stays where it is until its bristle is taut, so it cuts inside a turn. In
-// the air it swings back under its root.
+// the air the tips gather to a point under the head, which leaves no hole in the middle of a dab.
 fn Brush.trail_bristles(edit self) {
   spread = @spread()
-  slack = if @is_down { 1.0 } else { 0.5 }
   for edit bristle in @bristles {
     root = @head + bristle.root * spread
-    bristle.tip = root + ((bristle.tip - root) * slack).limited_to(bristle.length)
+    if not @is_down {
+      bristle.tip = bristle.tip.toward(@head + bristle.root * 0.3, 0.5)
+    }
+
+    bristle.tip = root + (bristle.tip - root).limited_to(bristle.length)
   }
 }
 

@@ -1,0 +1,40 @@
+// The state of the game, and the things that a player can do to it.
+import ./controls { Controls }
+import ./rules/brush { ticks_per_second }
+import ./rules/places { Place }
+import ./rules/round { Round }
+import ./rules/vector { Vector }
+
+const tick_ms = 1000.0 / F64(ticks_per_second)
+
+// A hidden tab gets no frames, so a longer gap than this is a pause, in which nothing dries.
+const longest_frame_ms = 250.0
+
+pub var place = Place.circle
+pub var round = Round(@place.courtyard())
+var controls = Controls(@round.brush.head)
+
+// The time that has passed and hasn't yet made up a tick.
+var spare_ms = 0.0
+
+pub fn point(pointer: Int, target: Vector) { @controls.point(pointer, target) }
+pub fn press(pointer: Int, target: Vector) { @controls.press(pointer, target) }
+pub fn lift(pointer: Int) { @controls.lift(pointer) }
+
+// Rounding to the nearest tick keeps a screen that runs at the game's own rate to one in each
+// frame.
+pub fn advance(elapsed_ms: F64) {
+  @spare_ms += min(elapsed_ms, longest_frame_ms)
+  while @spare_ms > tick_ms / 2.0 {
+    @spare_ms -= tick_ms
+    @round.step(@controls.hand())
+  }
+}
+
+// A button that's let go in another window is never reported.
+task let_go_on_leaving {
+  loop {
+    await Window.wait_for(["blur"])
+    @controls.let_go()
+  }
+}

@@ -1,0 +1,40 @@
+// Steps that the page's tests share. Places are in the courtyard's own units.
+import test_tabs { BrowserTab, css, open_tab, wait }
+
+// Few frames make for quick tests, and the game runs the same ticks whatever the rate.
+pub fn open_game() -> BrowserTab {
+  tab = open_tab("/")
+  tab.set_frame_rate(5)
+  tab
+}
+
+pub fn canvas() -> Text { css("#courtyard") }
+
+pub fn pixels_per_unit(tab: BrowserTab) -> F64 { tab.bounding_box(canvas()).width / 960.0 }
+
+pub fn move_to(tab: BrowserTab, x: F64, y: F64) {
+  scale = pixels_per_unit(tab)
+  tab.point_at(canvas(), x * scale, y * scale)
+}
+
+// Holds the brush down at a place for a moment, once it has had time to get there.
+pub fn dab(tab: BrowserTab, x: F64, y: F64) {
+  move_to(tab, x, y)
+  wait(1.4s)
+  tab.pointer_down()
+  wait(200ms)
+  tab.pointer_up()
+}
+
+pub fn put_brush_aside(tab: BrowserTab) {
+  move_to(tab, 930.0, 690.0)
+  wait(1.2s)
+}
+
+pub fn redness_at(tab: BrowserTab, x: F64, y: F64) -> Int {
+  scale = pixels_per_unit(tab)
+  tab.color_at(canvas(), x * scale, y * scale).r
+}
+
+// Even in the shade, dry stone is lighter than this, and a fresh mark is darker even in the sun.
+pub fn looks_wet(tab: BrowserTab, x: F64, y: F64) -> Bool { redness_at(tab, x, y) < 110 }

@@ -1,0 +1,47 @@
+// The canvas on which the courtyard is shown and painted.
+import browser
+import ./drawing/pen { pen_for }
+import ./drawing/scene { Scene }
+import ./game
+import ./rules/grid
+import ./rules/vector { Vector, at }
+
+pub view Stage() {
+  <canvas
+    id="courtyard"
+    role="img"
+    aria-label="The courtyard, with a design in chalk: {game.place.title}"
+    on.pointerdown={if event.button == 0 { game.press(event.id, ground_under(event)) }}
+    on.pointermove={game.point(event.id, ground_under(event))}
+    on.pointerup={game.lift(event.id)}
+    on.pointercancel={game.lift(event.id)}
+    on.contextmenu.prevent={}
+    on.mount={await animate(element)}
+  ></canvas>
+}
+
+fn ground_under(event: PointerEvent) -> Vector { at(event.x, event.y) * (grid.width / event.width) }
+
+// The canvas is set up afresh whenever its size on the screen calls for another scale.
+fn animate(canvas: HTMLCanvasElement) {
+  loop {
+    scale = scale_for(canvas)
+    pen = pen_for(canvas, scale)
+    scene = Scene(game.round.courtyard, scale)
+    scene.draw(pen, game.round)
+    var last_frame = await Window.next_frame()
+    while scale_for(canvas) == scale {
+      ticks = game.round.ticks
+      now = await Window.next_frame()
+      game.advance(now - last_frame)
+      last_frame = now
+      if game.round.ticks != ticks { scene.draw(pen, game.round) }
+    }
+  }
+}
+
+// This goes up by halves, so that dragging the window's edge doesn't lay the stones at every step.
+fn scale_for(canvas: HTMLCanvasElement) -> F64 {
+  exact = F64(canvas.client_width) * window.device_pixel_ratio / grid.width
+  ((exact * 2.0).ceil() / 2.0).clamp(1.0, 2.0)
+}
