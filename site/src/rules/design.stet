@@ -10,10 +10,10 @@ pub data Stroke { points: List<Vector> } where points.size >= 2
 const point_spacing = 6.0
 
 // A smooth stroke through these places, which is a Catmull-Rom spline.
-pub fn curve(places: [(F64, F64)]) -> Stroke {
+pub fn curve(places: [(Int, Int)]) -> Stroke {
   require places.size >= 2
 
-  knots = places.map(((x, y)) => at(x, y))
+  knots = places.map(((x, y)) => at(F64(x), F64(y)))
   last = knots.size - 1
   var points = List<Vector>()
   for index in 0..last {
@@ -27,6 +27,15 @@ pub fn curve(places: [(F64, F64)]) -> Stroke {
   }
 
   Stroke { points: points + [knots[last]] }
+}
+
+// Straight lines from each of these places to the next.
+pub fn lines(places: [(Int, Int)]) -> Stroke {
+  require places.size >= 2
+
+  var stroke = curve(places[..2])
+  for index in 2..places.size { stroke = stroke.then(curve(places[index - 1..=index])) }
+  stroke
 }
 
 fn points_along(length: F64) -> Int { (length / point_spacing).ceil().to_int_clamped(1, 1000) }
@@ -47,10 +56,27 @@ pub fn arc(center: Vector, radius: F64, from: F64, to: F64) -> Stroke {
 // Goes on into another stroke, round a sharp corner.
 pub fn Stroke.then(self, next: Stroke) -> Stroke { Stroke { points: @points + next.points } }
 
+// The same stroke on the other side of an upright line.
+pub fn Stroke.mirrored(self, x: F64) -> Stroke {
+  Stroke { points: @points.map(point => at(2.0 * x - point.x, point.y)) }
+}
+
 pub fn Stroke.length(self) -> F64 {
   var total = 0.0
   for index in 1..@points.size { total += @points[index - 1].distance_to(@points[index]) }
   total
+}
+
+// The place that's this far along the stroke, or its end if it's shorter than that.
+pub fn Stroke.point_after(self, distance: F64) -> Vector {
+  var left = distance
+  for index in 1..@points.size {
+    (from, to) = (@points[index - 1], @points[index])
+    if left < from.distance_to(to) { return from.toward(to, left / from.distance_to(to)) }
+    left -= from.distance_to(to)
+  }
+
+  @points[@points.size - 1]
 }
 
 // `covers` says of each cell whether it's part of the design.

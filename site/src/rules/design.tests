@@ -15,14 +15,21 @@ test "a ring covers the cells within half a stroke's width of its line, and no o
 }
 
 test "a curve passes through its places" {
-  stroke = curve([(0.0, 0.0), (100.0, 80.0), (200.0, 0.0)])
+  stroke = curve([(0, 0), (100, 80), (200, 0)])
   expect stroke.points.first() == at(0.0, 0.0) and stroke.points.last() == at(200.0, 0.0)
   expect stroke.points.has(at(100.0, 80.0))
-  expect curve([(0.0, 0.0), (300.0, 400.0)]).length().is_near(500.0, 0.001)
+  expect curve([(0, 0), (300, 400)]).length().is_near(500.0, 0.001)
 }
 
 test "a stroke at the edge doesn't wrap round to the other side" {
-  design = Design([curve([(0.0, 100.0), (0.0, 200.0)])])
+  design = Design([curve([(0, 100), (0, 200)])])
   expect design.size() > 0
   for cell, is_covered in design.covers { expect not is_covered or cell % columns < 6 }
+}
+
+test "a place along a stroke is measured round its corners" {
+  stroke = lines([(0, 0), (100, 0), (100, 50)])
+  expect stroke.point_after(120.0).distance_to(at(100.0, 20.0)) < 0.001
+  expect stroke.point_after(500.0) == at(100.0, 50.0)
+  expect stroke.mirrored(300.0).point_after(500.0) == at(500.0, 50.0)
 }

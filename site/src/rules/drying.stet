@@ -9,11 +9,11 @@ pub type Water = Int where it >= 0
 pub const dryings_per_second = 15
 
 // The air alone dries a stone as fast as this much sun would.
-const air = 18
+const air = 12
 
 // A thin film dries as if it held this much more, so that it ends and doesn't fade for ever.
 const film = 100_000
-const slowness = 34_000
+const slowness = 19_000
 
 // What's left in a cell after one moment of drying.
 pub fn dried(water: Water, sun: Sun) -> Water {
@@ -46,7 +46,7 @@ pub fn seconds_to_dry(water: Water, sun: Sun) -> Int {
 
 // These come from the curve that `dried` steps along, which ends after
 // ln(1 + water / film) * slowness / (sun + air) dryings.
-expect seconds_to_dry(100_000, 100) == 13
-expect seconds_to_dry(300_000, 100) == 26
-expect seconds_to_dry(100_000, 10) == 56
+expect seconds_to_dry(100_000, 100) == 7
+expect seconds_to_dry(300_000, 100) == 15
+expect seconds_to_dry(100_000, 10) == 40
 expect seconds_to_dry(0, 0) == 0

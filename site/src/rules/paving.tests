@@ -13,7 +13,7 @@ test "of two equal marks side by side, the one on the sunny stone goes first" {
   var paving = striped()
   paving.wet(0, 100_000)
   paving.wet(1, 100_000)
-  dry_for(edit paving, 13)
+  dry_for(edit paving, 7)
   expect 0 < paving.water[0] < paving.water[1]
   dry_for(edit paving, 1)
   expect paving.water[0] == 0 and paving.water[1] > 0
@@ -23,6 +23,6 @@ test "a mark lasts longer once shade reaches its stone" {
   var paving = striped()
   paving.wet(0, 100_000)
   paving.set_sun([10, 10])
-  dry_for(edit paving, 14)
+  dry_for(edit paving, 8)
   expect paving.water[0] > 0
 }

@@ -5,7 +5,7 @@ import ./grid { cell_count }
 import ./paving { Paving }
 
 // A cell with this much water is half as dark as a puddle.
-const half_dark = 110_000
+const half_dark = 75_000
 
 // How dark water makes a cell. Even the last trace of it shows.
 pub fn darkness_of(water: Water) -> u8 {

@@ -1,7 +1,7 @@
 import ./design { curve }
 
 // A dot on the corner of four cells. Each quarter of it has rows of 6, 6, 5, 5, 4 and 2 cells.
-fn dot() -> Design { Design([curve([(40.0, 40.0), (40.0, 40.0)])]) }
+fn dot() -> Design { Design([curve([(40, 40), (40, 40)])]) }
 
 fn bare_paving() -> Paving { Paving(List.filled(cell_count, 0), [100]) }
 

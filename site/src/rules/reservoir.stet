@@ -43,7 +43,7 @@ pub type Speed = Int where 0 <= it <= top_speed
 
 // The share that runs from a bristle at each touch. It's more at low speed, and a slow bristle also
 // touches the same cell more often.
-pub fn seep(speed: Speed) -> Water { 2700 - 2 * speed }
+pub fn seep(speed: Speed) -> Water { 2300 - 2 * speed }
 
 pub proof fn slower_gives_more(slow: Speed, fast: Speed) {
   claim if slow < fast { seep(slow) > seep(fast) > 0 }
