@@ -1,6 +1,114 @@
 @import "stet/look";
 
-/* The build works out the page's colors from this one. `stet doc PAGE-PARTS.look` has the other settings, and the classes. */
-@palette { color: #2a5bd7 }
+@palette { color: #b23c25; gray: warm }
 
-#courtyard { display: block; width: 960px; aspect-ratio: 4 / 3; touch-action: none; cursor: crosshair }
+:root {
+  --font-heading: "Iowan Old Style", "Palatino Linotype", Palatino, Georgia, "Liberation Serif", serif;
+  --paper: #f6efe0;
+  --ink: #22303f;
+  --water: #1f83b0;
+  --sunlight: #e0a020;
+  --track: #e2d7c0;
+  --margin: 20px;
+  --panel-width: 292px;
+  background: var(--paper);
+}
+
+body { background: var(--paper); color: var(--ink) }
+h1, h2, h3 { font-family: var(--font-heading); font-weight: 600; color: var(--ink) }
+
+/* The courtyard is as large as the window allows, with the panel beside it. */
+.game {
+  display: grid;
+  grid-template:
+    "stage masthead" auto
+    "stage panel" 1fr
+    / minmax(0, calc((100dvh - 2 * var(--margin)) * 4 / 3)) var(--panel-width);
+  gap: 12px 24px;
+  justify-content: center;
+  height: 100dvh;
+  padding: var(--margin);
+  background: var(--paper);
+}
+
+.masthead { grid-area: masthead; display: flex; align-items: start; justify-content: space-between }
+.masthead h1 { font-size: 1.6rem; font-style: italic; line-height: 1.05; letter-spacing: -0.01em }
+
+.stage {
+  grid-area: stage;
+  position: relative;
+  align-self: center;
+  overflow: hidden;
+  border-radius: 10px;
+  box-shadow: 0 0 0 1px #22303f30, 0 10px 30px #4a361640;
+  user-select: none;
+  -webkit-user-select: none;
+}
+
+#courtyard { display: block; width: 100%; aspect-ratio: 4 / 3; touch-action: none; cursor: crosshair }
+
+/* The padding leaves room for focus rings inside the part that scrolls. */
+.panel {
+  grid-area: panel;
+  display: flex;
+  flex-direction: column;
+  gap: 16px;
+  min-height: 0;
+  margin: -4px;
+  padding: 4px;
+  overflow-y: auto;
+}
+
+.place { padding-top: 12px; border-top: 1px solid var(--track) }
+.place h2 { font-size: 1.3rem }
+.place small { font: 500 0.8rem var(--font-sans); color: var(--primary-text) }
+.place p { min-height: 3lh; font-size: 0.875rem; line-height: 1.4; color: var(--ink) }
+
+.bar { position: relative; height: 6px; border-radius: 5px; background: var(--track) }
+.level { height: 100%; border-radius: inherit; background: var(--ink) }
+
+.score { font-variant-numeric: tabular-nums }
+.total { color: var(--muted-foreground) }
+.total strong { font: 600 2.4rem / 1 var(--font-heading); color: var(--ink) }
+.sum { font-size: 0.8rem; color: var(--muted-foreground) }
+.starred { height: 10px; margin: 10px 0 }
+.goal { position: absolute; top: 50%; display: flex; translate: -50% -50% }
+.goal svg { width: 22px; height: 22px; fill: var(--paper); stroke: #a3957a; stroke-width: 1.5 }
+.earned svg { fill: #f2b632; stroke: #8a5f08 }
+
+.conditions { display: grid; gap: 12px; font-size: 0.875rem; font-variant-numeric: tabular-nums }
+.conditions > div { display: grid; grid-template-columns: auto 1fr; gap: 4px }
+.conditions dt { display: flex; gap: 6px; align-items: center; font-weight: 600; color: var(--ink) }
+.conditions dd { margin: 0; text-align: end }
+.conditions .bar { grid-column: span 2 }
+.water .level { background: var(--water) }
+.sun .level { background: var(--sunlight) }
+.low dd { font-weight: 600; color: var(--primary-text) }
+.low .level { background: var(--primary) }
+
+.actions { display: grid; grid-template-columns: 1fr 1fr; gap: 8px }
+
+.picker { display: grid; grid-template-columns: repeat(4, 1fr); gap: 8px; margin-top: auto }
+.picker button {
+  display: grid;
+  justify-items: center;
+  gap: 2px;
+  padding: 8px 6px 6px;
+  border-radius: 8px;
+  background: #ebe1cb;
+  color: var(--ink);
+}
+.picker button:hover { background: var(--track) }
+.picker button[aria-pressed="true"] { background: var(--ink); color: var(--paper) }
+.sketch { width: 100%; max-width: 56px; height: auto; fill: none; stroke: currentColor; stroke-linecap: round; stroke-linejoin: round }
+
+/* In an upright window, the panel goes under the courtyard. */
+@media (max-aspect-ratio: 1 / 1) {
+  :root { --margin: 12px }
+  .game { grid-template: "masthead" "stage" "panel" 1fr / minmax(0, 1fr); height: auto; min-height: 100dvh }
+  .masthead { align-items: center }
+  .masthead h1 { font-size: 1.2rem }
+  .panel { overflow: visible }
+  .place { padding-top: 0; border: 0 }
+  .place p { min-height: 2lh }
+}

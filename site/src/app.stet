@@ -1,7 +1,25 @@
-import ./stage { Stage }
+// The page: the courtyard, and a panel beside it.
+import icons { Icon }
+import ./game
+import ./views/gauges { Conditions, Score }
+import ./views/picker { Picker }
+import ./views/stage { Stage }
 
 view Page() {
-  <main>
+  <main class="game light">
+    <header class="masthead"><h1>"Before the Courtyard Dries"</h1></header>
     <div class="stage"><Stage/></div>
+    <aside class="panel">
+      <hgroup class="place">
+        <h2>{game.place.title} " " <small>{game.place.hour}</small></h2>
+        <p>{game.place.advice()}</p>
+      </hgroup>
+      <Score tally={game.tally}/>
+      <Conditions/>
+      <div class="actions">
+        <button on.click={game.start_over()}><Icon name={icons.rotate_ccw}/>"Start over"</button>
+      </div>
+      <Picker/>
+    </aside>
   </main>
 }

@@ -1,6 +1,7 @@
 // The state of the game, and the things that a player can do to it.
 import ./controls { Controls }
 import ./rules/brush { ticks_per_second }
+import ./rules/photo { Photo }
 import ./rules/places { Place }
 import ./rules/round { Round }
 import ./rules/vector { Vector }
@@ -16,6 +17,20 @@ var controls = Controls(@round.brush.head)
 
 // The time that has passed and hasn't yet made up a tick.
 var spare_ms = 0.0
+
+// What the balcony would see if the shutter were pressed now.
+pub live sight = Photo.of(@round.paving)
+pub live tally = @sight.tally(@round.courtyard.design)
+
+pub fn go_to(place: Place) {
+  @place = place
+  start_over()
+}
+
+pub fn start_over() {
+  @round = Round(@place.courtyard())
+  @controls = Controls(@round.brush.head)
+}
 
 pub fn point(pointer: Int, target: Vector) { @controls.point(pointer, target) }
 pub fn press(pointer: Int, target: Vector) { @controls.press(pointer, target) }

@@ -38,3 +38,9 @@ pub fn redness_at(tab: BrowserTab, x: F64, y: F64) -> Int {
 
 // Even in the shade, dry stone is lighter than this, and a fresh mark is darker even in the sun.
 pub fn looks_wet(tab: BrowserTab, x: F64, y: F64) -> Bool { redness_at(tab, x, y) < 110 }
+
+// The whole numbers in an element's text, in order.
+pub fn figures_in(tab: BrowserTab, selector: Str) -> List<Int> {
+  text = tab.texts(css(selector)).join(" ").replace(",", "")
+  text.split(' ').list().filter_map(word => word.to_int())
+}

@@ -20,9 +20,9 @@ pub fn Scene.new(courtyard: Courtyard, scale: F64) -> Scene {
   Scene { ground, shadows: shade.shadow_layer(courtyard.light), water: WaterLayer() }
 }
 
-pub fn Scene.draw(self, pen: Pen, round: Round) {
+pub fn Scene.draw(self, pen: Pen, round: Round, sight: Photo) {
   show_layer(pen, @ground)
-  @water.draw(pen, Photo.of(round.paving))
+  @water.draw(pen, sight)
   shade.draw_sun_on_stones(pen, round.courtyard.slabs, round.paving.sun)
   show_layer(pen, @shadows, opacity: 0.2)
   bucket.draw_bucket(pen, round.courtyard.bucket)

@@ -41,7 +41,7 @@ pub fn Place.courtyard(self) -> Courtyard {
   }
 }
 
-table Place.strokes(self) -> List<Stroke> {
+pub table Place.strokes(self) -> List<Stroke> {
   :circle    => figures.circle()
   :fish      => figures.fish()
   :tea       => figures.tea()

@@ -3,13 +3,16 @@ import ./drying { Water }
 import ./grid { Cell, cell_count }
 import ./paving { Paving }
 
-// This is 400 milliliters.
-pub const capacity = 400_000_000
+const milliliter = 1_000_000
+pub const capacity = 400 * milliliter
 
 pub type Reservoir { pub readonly water: Water }
   claim @water <= capacity
 
 pub fn Reservoir.full() -> Reservoir { Reservoir { water: capacity } }
+
+// This rounds up, so that only an empty brush shows nothing.
+pub fn Reservoir.milliliters(self) -> Int { @water.ceil_div(milliliter) }
 
 pub fn Reservoir.soak_up(edit self, amount: Water) {
   claim @water == min(capacity, old @water + amount)

@@ -1,7 +1,7 @@
 // One attempt at a design, which moves on a tick at a time.
 import ./brush { Brush, Hand, ticks_per_second }
 import ./courtyard { Courtyard, bucket_radius }
-import ./drying { dried, dryings_per_second }
+import ./drying { Sun, dried, dryings_per_second }
 import ./grid { Cell, cell_count }
 import ./light
 import ./masonry
@@ -19,7 +19,7 @@ pub type Round {
   pub readonly brush: Brush,
   pub readonly reservoir: Reservoir = Reservoir.full(),
   pub readonly ticks: Int = 0,
-  clear_sun: List<drying.Sun>,
+  clear_sun: List<Sun>,
 }
 
 // The stones begin dry, and the brush stands in the bucket.
@@ -36,6 +36,10 @@ pub fn Round.new(courtyard: Courtyard) -> Round {
 pub fn Round.seconds(self) -> F64 { F64(@ticks) / F64(ticks_per_second) }
 pub fn Round.fullness(self) -> F64 { F64(@reservoir.water) / F64(capacity) }
 pub fn Round.is_dipping(self) -> Bool { @brush.head.distance_to(@courtyard.bucket) < bucket_radius }
+
+pub fn Round.sun_under_brush(self) -> Sun {
+  @paving.sun_at(grid.cell_at(@brush.head) else panic("the brush stays in the courtyard"))
+}
 
 pub fn Round.step(edit self, hand: Hand) {
   // The stones gain no more than the brush loses, and the brush gains only in the bucket.

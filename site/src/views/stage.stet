@@ -1,14 +1,15 @@
 // The canvas on which the courtyard is shown and painted.
 import browser
-import ./drawing/pen { pen_for }
-import ./drawing/scene { Scene }
-import ./game
-import ./rules/grid
-import ./rules/vector { Vector, at }
+import ../drawing/pen { pen_for }
+import ../drawing/scene { Scene }
+import ../game
+import ../rules/grid
+import ../rules/vector { Vector, at }
 
 pub view Stage() {
   <canvas
     id="courtyard"
+    key={game.place}
     role="img"
     aria-label="The courtyard, with a design in chalk: {game.place.title}"
     on.pointerdown={if event.button == 0 { game.press(event.id, ground_under(event)) }}
@@ -28,14 +29,14 @@ fn animate(canvas: HTMLCanvasElement) {
     scale = scale_for(canvas)
     pen = pen_for(canvas, scale)
     scene = Scene(game.round.courtyard, scale)
-    scene.draw(pen, game.round)
+    scene.draw(pen, game.round, game.sight)
     var last_frame = await Window.next_frame()
     while scale_for(canvas) == scale {
       ticks = game.round.ticks
       now = await Window.next_frame()
       game.advance(now - last_frame)
       last_frame = now
-      if game.round.ticks != ticks { scene.draw(pen, game.round) }
+      if game.round.ticks != ticks { scene.draw(pen, game.round, game.sight) }
     }
   }
 }

@@ -1,5 +1,5 @@
 import test_tabs { wait }
-import ./player {
+import ../player {
   canvas, dab, looks_wet, move_to, open_game, pixels_per_unit, put_brush_aside, redness_at,
 }
 
