@@ -87,6 +87,14 @@ h1, h2, h3 { font-family: var(--font-heading); font-weight: 600; color: var(--in
 .low .level { background: var(--primary) }
 
 .actions { display: grid; grid-template-columns: 1fr 1fr; gap: 8px }
+.actions button:not(.primary), .choices button:not(.primary, .ghost) { background: #ebe1cb }
+.actions button:not(.primary):hover, .choices button:not(.primary):hover { background: var(--track) }
+.shutter { grid-column: span 2; min-height: 48px; font-size: 1rem }
+
+.stars { display: inline-flex; gap: 0.1em }
+.stars span { display: flex }
+.stars svg { width: 1em; height: 1em; stroke-width: 1.5 }
+.stars :not(.earned) > svg { stroke: #a3957a }
 
 .picker { display: grid; grid-template-columns: repeat(4, 1fr); gap: 8px; margin-top: auto }
 .picker button {
@@ -111,4 +119,60 @@ h1, h2, h3 { font-family: var(--font-heading); font-weight: 600; color: var(--in
   .panel { overflow: visible }
   .place { padding-top: 0; border: 0 }
   .place p { min-height: 2lh }
+}
+
+dialog { background: var(--paper); color: var(--ink) }
+dialog::backdrop { background: #182230b0 }
+
+/* A photograph arrives with a flash, and then develops. */
+dialog.developed {
+  display: grid;
+  grid-template-columns: minmax(0, calc((100dvh - 190px) * 4 / 3)) 260px;
+  gap: 32px;
+  align-items: center;
+  width: fit-content;
+  max-width: min(1120px, 100vw - 24px);
+  max-height: calc(100dvh - 16px);
+  padding: 28px 32px;
+}
+dialog.developed > * { margin: 0 }
+.print { padding: 2.5% 2.5% 0; background: #fffdf7; box-shadow: 0 4px 18px #4a361645; rotate: -1.2deg }
+.print canvas { display: block; width: 100%; aspect-ratio: 4 / 3 }
+.print figcaption { margin: 0; padding: 0.6em 0.2em; font: italic 1.15rem var(--font-heading); color: var(--ink) }
+
+@media (prefers-reduced-motion: no-preference) {
+  dialog.developed::backdrop { animation: flash 0.5s ease-out }
+  .developed .print { animation: develop 1.2s ease-out }
+}
+@keyframes flash { from { background: #fffdf7 } }
+@keyframes develop { from { filter: sepia(1) contrast(0.3) brightness(1.6); rotate: 2deg } }
+
+.result { display: grid; gap: 12px }
+.result .stars { font-size: 2.2rem }
+.result h2 { font-size: 1.45rem; line-height: 1.15 }
+.next-star { font-size: 0.875rem }
+.choices { display: grid; grid-template-columns: 1fr 1fr; gap: 8px; margin-top: 6px }
+.choices :is(.primary, .ghost, :first-child) { grid-column: span 2 }
+
+.reckoning { display: grid; gap: 4px; font-variant-numeric: tabular-nums }
+.reckoning div { display: flex; justify-content: space-between; align-items: baseline }
+.reckoning :is(dt, dd) { margin: 0; font-size: 0.95rem; color: inherit }
+.reckoning .final { padding-top: 6px; border-top: 1px solid var(--ink) }
+.reckoning .final dd { font: 600 2rem / 1 var(--font-heading) }
+.reckoning .missed { color: var(--muted-foreground) }
+.marked :not(.final) > dt::before {
+  content: "";
+  display: inline-block;
+  width: 0.8em;
+  height: 0.8em;
+  margin-inline-end: 0.5em;
+  background: var(--swatch);
+  outline: 1px solid #22303f60;
+}
+.hits { --swatch: rgb(31 110 160) }
+.spills { --swatch: rgb(224 70 36) }
+.missed { --swatch: white }
+
+@media (max-aspect-ratio: 1 / 1) {
+  dialog.developed { grid-template-columns: minmax(0, 1fr); gap: 18px; padding: 18px }
 }

@@ -3,6 +3,7 @@ import icons { Icon }
 import ./game
 import ./views/gauges { Conditions, Score }
 import ./views/picker { Picker }
+import ./views/print { PrintDialog }
 import ./views/stage { Stage }
 
 view Page() {
@@ -17,9 +18,13 @@ view Page() {
       <Score tally={game.tally}/>
       <Conditions/>
       <div class="actions">
+        <button class="primary shutter" on.click={game.take_photo()}>
+          <Icon name={icons.camera}/>"Take the photograph"
+        </button>
         <button on.click={game.start_over()}><Icon name={icons.rotate_ccw}/>"Start over"</button>
       </div>
       <Picker/>
     </aside>
+    if game.shot is some(shot) { <PrintDialog place={game.place} shot={shot}/> }
   </main>
 }

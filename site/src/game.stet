@@ -1,7 +1,7 @@
 // The state of the game, and the things that a player can do to it.
 import ./controls { Controls }
 import ./rules/brush { ticks_per_second }
-import ./rules/photo { Photo }
+import ./rules/photo { Photo, Shot }
 import ./rules/places { Place }
 import ./rules/round { Round }
 import ./rules/vector { Vector }
@@ -13,6 +13,9 @@ const longest_frame_ms = 250.0
 
 pub var place = Place.circle
 pub var round = Round(@place.courtyard())
+
+// The photograph that's being looked at. Time stands still while there is one.
+pub var shot: Shot? = none
 var controls = Controls(@round.brush.head)
 
 // The time that has passed and hasn't yet made up a tick.
@@ -28,9 +31,17 @@ pub fn go_to(place: Place) {
 }
 
 pub fn start_over() {
+  @shot = none
   @round = Round(@place.courtyard())
   @controls = Controls(@round.brush.head)
 }
+
+pub fn take_photo() {
+  @shot = Shot { photo: @sight, ticks: @round.ticks }
+  @controls.let_go()
+}
+
+pub fn keep_painting() { @shot = none }
 
 pub fn point(pointer: Int, target: Vector) { @controls.point(pointer, target) }
 pub fn press(pointer: Int, target: Vector) { @controls.press(pointer, target) }
@@ -39,6 +50,7 @@ pub fn lift(pointer: Int) { @controls.lift(pointer) }
 // Rounding to the nearest tick keeps a screen that runs at the game's own rate to one in each
 // frame.
 pub fn advance(elapsed_ms: F64) {
+  if @shot is not none { return }
   @spare_ms += min(elapsed_ms, longest_frame_ms)
   while @spare_ms > tick_ms / 2.0 {
     @spare_ms -= tick_ms

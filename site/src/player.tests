@@ -44,3 +44,17 @@ pub fn figures_in(tab: BrowserTab, selector: Str) -> List<Int> {
   text = tab.texts(css(selector)).join(" ").replace(",", "")
   text.split(' ').list().filter_map(word => word.to_int())
 }
+
+// Follows the first courtyard's design from its start, in about five seconds if it goes all round.
+pub fn paint_circle(tab: BrowserTab, degrees: Int = 335) {
+  move_to(tab, 409.0, 555.0)
+  wait(1s)
+  tab.pointer_down()
+  for turned in 0..=degrees by 13 {
+    angle = F64(125 + turned).to_radians()
+    move_to(tab, 500.0 + 220.0 * angle.cos(), 360.0 + 220.0 * angle.sin())
+    wait(200ms)
+  }
+
+  tab.pointer_up()
+}

@@ -8,9 +8,14 @@ import ../rules/vector { Vector }
 pub type Pen = CanvasRenderingContext2D
 
 // Wipes a canvas, and gives it `scale` pixels for each of the courtyard's units.
-pub fn pen_for(canvas: HTMLCanvasElement, scale: F64) -> Pen {
-  canvas.width = (grid.width * scale).round()
-  canvas.height = (grid.height * scale).round()
+pub fn pen_for(
+  canvas: HTMLCanvasElement,
+  scale: F64,
+  width: F64 = grid.width,
+  height: F64 = grid.height,
+) -> Pen {
+  canvas.width = (width * scale).round()
+  canvas.height = (height * scale).round()
   pen = canvas.get_context("2d") else panic("every canvas here is a 2D one")
   pen.scale(scale, scale)
   pen.line_cap = :round

@@ -1,4 +1,5 @@
 // A photograph from the balcony, and its score.
+import ./brush { ticks_per_second }
 import ./design { Design }
 import ./drying { Water }
 import ./grid { cell_count }
@@ -22,6 +23,11 @@ pub fn Photo.of(paving: Paving) -> Photo {
 
   Photo { darkness: paving.water.map(darkness_of) }
 }
+
+// A photograph, and how far into its round it was taken, which says where the cloud was.
+pub data Shot { photo: Photo, ticks: Int }
+
+pub fn Shot.seconds(self) -> F64 { F64(@ticks) / F64(ticks_per_second) }
 
 // `hits` are the wet cells in the design, and `spills` are the wet cells outside it.
 pub data Tally { hits: Int, spills: Int, design_size: Int }

@@ -33,12 +33,8 @@ pub table Place.advice(self) -> Str {
 pub fn Place.next(self) -> Place? { Place.all.get(Int(self) + 1) }
 
 pub fn Place.courtyard(self) -> Courtyard {
-  Courtyard {
-    slabs: masonry.lay(Int(self)),
-    light: Light { strength: @sun, shadows: @shadows(), has_cloud: self == :umbrella },
-    bucket: @bucket,
-    design: Design(@strokes()),
-  }
+  light = Light { strength: @sun, shadows: @shadows(), has_cloud: self == :umbrella }
+  Courtyard(masonry.lay(Int(self)), light, @bucket, Design(@strokes()))
 }
 
 pub table Place.strokes(self) -> List<Stroke> {

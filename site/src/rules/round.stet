@@ -3,7 +3,6 @@ import ./brush { Brush, Hand, ticks_per_second }
 import ./courtyard { Courtyard, bucket_radius }
 import ./drying { Sun, dried, dryings_per_second }
 import ./grid { Cell, cell_count }
-import ./light
 import ./masonry
 import ./paving { Paving }
 import ./reservoir { Reservoir, capacity, seep }
@@ -19,18 +18,14 @@ pub type Round {
   pub readonly brush: Brush,
   pub readonly reservoir: Reservoir = Reservoir.full(),
   pub readonly ticks: Int = 0,
-  clear_sun: List<Sun>,
 }
 
 // The stones begin dry, and the brush stands in the bucket.
 pub fn Round.new(courtyard: Courtyard) -> Round {
   claim every water in result.paving.water { water == 0 }
 
-  clear_sun = courtyard.slabs.map(slab => courtyard.light.clear_sun_on(slab))
-  paving = Paving(masonry.stone_at_each_cell(courtyard.slabs), clear_sun)
-  var round = Round { courtyard, paving, brush: Brush(courtyard.bucket), clear_sun }
-  round.move_cloud()
-  round
+  paving = Paving(masonry.stone_at_each_cell(courtyard.slabs), courtyard.sun_after(0.0))
+  Round { courtyard, paving, brush: Brush(courtyard.bucket) }
 }
 
 pub fn Round.seconds(self) -> F64 { F64(@ticks) / F64(ticks_per_second) }
@@ -70,7 +65,7 @@ pub fn Round.step(edit self, hand: Hand) {
   }
 
   if @ticks % ticks_per_drying == 0 {
-    @move_cloud()
+    @paving.set_sun(@courtyard.sun_after(@seconds()))
     @paving.dry()
   }
 }
@@ -80,11 +75,4 @@ fn Round.touched_cells(self) -> List<Cell> {
   @brush.touches(@fullness()).filter(cell => {
     grid.center_of(cell).distance_to(@courtyard.bucket) > bucket_radius
   })
-}
-
-fn Round.move_cloud(edit self) {
-  if not @courtyard.light.has_cloud { return }
-  @paving.set_sun(List.filled_by(@clear_sun.size, stone => {
-    light.under_cloud(@clear_sun[stone], @courtyard.slabs[stone], @seconds())
-  }))
 }

@@ -2,7 +2,10 @@ import ./light { Light }
 import ./places { Place }
 import ./vector { Vector, at }
 
-fn under(light: Light) -> Round { Round(Courtyard { ..Place.circle.courtyard(), light }) }
+fn under(light: Light) -> Round {
+  first = Place.circle.courtyard()
+  Round(Courtyard(first.slabs, light, first.bucket, first.design))
+}
 
 fn hold(edit round: Round, target: Vector, ticks: Int, is_pressing: Bool = false) {
   for _ in 0..ticks { round.step(Hand { target, is_pressing }) }

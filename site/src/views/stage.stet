@@ -1,6 +1,7 @@
 // The canvas on which the courtyard is shown and painted.
 import browser
-import ../drawing/pen { pen_for }
+import ../drawing/broom { draw_brush }
+import ../drawing/pen { Pen, pen_for }
 import ../drawing/scene { Scene }
 import ../game
 import ../rules/grid
@@ -28,17 +29,23 @@ fn animate(canvas: HTMLCanvasElement) {
   loop {
     scale = scale_for(canvas)
     pen = pen_for(canvas, scale)
-    scene = Scene(game.round.courtyard, scale)
-    scene.draw(pen, game.round, game.sight)
+    scene = Scene(game.round.courtyard, scale, has_chalk: true)
+    draw(pen, scene)
     var last_frame = await Window.next_frame()
     while scale_for(canvas) == scale {
       ticks = game.round.ticks
       now = await Window.next_frame()
       game.advance(now - last_frame)
       last_frame = now
-      if game.round.ticks != ticks { scene.draw(pen, game.round, game.sight) }
+      if game.round.ticks != ticks { draw(pen, scene) }
     }
   }
+}
+
+fn draw(pen: Pen, scene: Scene) {
+  round = game.round
+  scene.draw(pen, game.sight, round.seconds())
+  draw_brush(pen, round.brush, round.fullness())
 }
 
 // This goes up by halves, so that dragging the window's edge doesn't lay the stones at every step.

@@ -1,0 +1,73 @@
+import test_tabs { BrowserTab, TestColor, css, role, wait }
+import ../player { dab, figures_in, open_game, paint_circle, put_brush_aside }
+
+with test_tabs
+
+fn print_color(tab: BrowserTab, x: F64, y: F64) -> TestColor {
+  picture = css(".print canvas")
+  scale = tab.bounding_box(picture).width / 960.0
+  tab.color_at(picture, x * scale, y * scale)
+}
+
+test "a photograph scores what the panel showed, and time stands still behind it" {
+  tab = open_game()
+  dab(tab, 715.0, 360.0)
+  dab(tab, 285.0, 360.0)
+  dab(tab, 850.0, 500.0)
+  [hits, spills] = figures_in(tab, ".sum") else panic("there are two figures")
+  expect hits > spills > 0
+  tab.click("Take the photograph")
+  wait(20s)
+  expect figures_in(tab, ".reckoning dd") == [hits, spills, hits - spills, 3699 - hits]
+  expect tab.is_visible("A trace of something") and tab.is_visible("The next star is at 1,110.")
+  tab.click("Keep painting")
+  expect figures_in(tab, ".sum") == [hits, spills]
+  wait(20s)
+  expect figures_in(tab, ".sum")[0] < hits
+}
+
+test "the print shows the water, and its marking shows hits, spills and what was missed" {
+  tab = open_game()
+  dab(tab, 715.0, 360.0)
+  dab(tab, 850.0, 500.0)
+  tab.click("Take the photograph")
+  expect print_color(tab, 715.0, 360.0).r < 110 and print_color(tab, 650.0, 515.0).r > 200
+  tab.click("Show how it was scored")
+  expect print_color(tab, 715.0, 360.0) == TestColor { r: 31, g: 110, b: 160, a: 255 }
+  expect print_color(tab, 850.0, 500.0) == TestColor { r: 224, g: 70, b: 36, a: 255 }
+  expect print_color(tab, 285.0, 360.0) == TestColor { r: 255, g: 255, b: 255, a: 255 }
+}
+
+test "a photograph of dry stones scores nothing, and one of spills scores less" {
+  tab = open_game()
+  tab.click("Take the photograph")
+  expect tab.is_visible("Only dry stones") and figures_in(tab, ".final dd") == [0]
+  expect tab.is_focused("Try again")
+  tab.press("escape")
+  dab(tab, 100.0, 100.0)
+  tab.click("Take the photograph")
+  expect tab.is_visible("More puddle than picture") and figures_in(tab, ".final dd")[0] < 0
+  tab.click("Try again")
+  expect not tab.is_visible(role(:dialog)) and figures_in(tab, ".sum") == [0, 0]
+}
+
+test "a well-painted circle earns three stars, can be saved, and leads on to the fish" {
+  set_time_limit(120s)
+  tab = open_game()
+  paint_circle(tab)
+  tab.click("Take the photograph")
+  expect tab.name_of(css("dialog .stars")) == "3 of 3 stars"
+  tab.click("Save the picture")
+  expect test_tabs.becomes_true(5s, () => tab.downloads().size == 1)
+  expect tab.downloads()[0].name == "courtyard-circle.png"
+  expect tab.downloads()[0].body[1..4] == "PNG".bytes
+  tab.click("Next: Fish")
+  expect tab.texts(css(".place h2")) == ["Fish 7:15"]
+}
+
+test "the last courtyard has no next one" {
+  tab = open_game()
+  tab.click("Forever")
+  tab.click("Take the photograph")
+  expect tab.texts(css(".choices button")) == ["Try again", "Keep painting", "Save the picture"]
+}
