@@ -108,6 +108,8 @@ h1, h2, h3 { font-family: var(--font-heading); font-weight: 600; color: var(--in
 }
 .picker button:hover { background: var(--track) }
 .picker button[aria-pressed="true"] { background: var(--ink); color: var(--paper) }
+.picker .stars { font-size: 0.75rem }
+.tools { display: flex; justify-content: space-between; margin-top: -6px }
 .sketch { width: 100%; max-width: 56px; height: auto; fill: none; stroke: currentColor; stroke-linecap: round; stroke-linejoin: round }
 
 /* In an upright window, the panel goes under the courtyard. */
@@ -149,6 +151,7 @@ dialog.developed > * { margin: 0 }
 
 .result { display: grid; gap: 12px }
 .result .stars { font-size: 2.2rem }
+.result > * { margin: 0 }
 .result h2 { font-size: 1.45rem; line-height: 1.15 }
 .next-star { font-size: 0.875rem }
 .choices { display: grid; grid-template-columns: 1fr 1fr; gap: 8px; margin-top: 6px }
@@ -176,3 +179,22 @@ dialog.developed > * { margin: 0 }
 @media (max-aspect-ratio: 1 / 1) {
   dialog.developed { grid-template-columns: minmax(0, 1fr); gap: 18px; padding: 18px }
 }
+
+dialog.album { width: min(1160px, 100vw - 24px); max-width: none; padding: 24px 28px 32px }
+dialog > header { display: flex; justify-content: space-between; align-items: start }
+dialog > header h2 { font-size: 1.6rem }
+.album ul {
+  display: grid;
+  grid-template-columns: repeat(auto-fill, minmax(220px, 1fr));
+  gap: 24px;
+  padding: 0;
+  list-style: none;
+}
+.album li { margin: 0; padding: 8px 8px 0 }
+.album li:nth-child(3n + 2) { rotate: 1deg }
+.album li:nth-child(3n) { rotate: -0.3deg }
+.album li > button { display: block; width: 100%; padding: 0 }
+.blank { display: grid; place-items: center; aspect-ratio: 4 / 3; background: #f0e8d6; color: #d6c9ac }
+.blank .sketch { max-width: 60% }
+.caption { display: flex; gap: 8px; align-items: center; height: 42px; font-size: 0.875rem }
+.caption .title { margin-inline: 4px auto; font: italic 1.05rem var(--font-heading) }

@@ -1,6 +1,7 @@
 // The page: the courtyard, and a panel beside it.
 import icons { Icon }
 import ./game
+import ./views/album { AlbumDialog }
 import ./views/gauges { Conditions, Score }
 import ./views/picker { Picker }
 import ./views/print { PrintDialog }
@@ -24,7 +25,20 @@ view Page() {
         <button on.click={game.start_over()}><Icon name={icons.rotate_ccw}/>"Start over"</button>
       </div>
       <Picker/>
+      <footer class="tools">
+        <button class="ghost" on.click={game.show(:album)}>
+          <Icon name={icons.images}/>"Album"
+        </button>
+      </footer>
     </aside>
-    if game.shot is some(shot) { <PrintDialog place={game.place} shot={shot}/> }
+    match game.overlay {
+      some(:photograph(shot, is_best)) => <PrintDialog
+        place={game.place}
+        shot={shot}
+        is_best={is_best}
+      />
+      some(:album) => <AlbumDialog/>
+      none => {}
+    }
   </main>
 }

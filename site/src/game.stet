@@ -1,5 +1,6 @@
 // The state of the game, and the things that a player can do to it.
 import ./controls { Controls }
+import ./keepsakes
 import ./rules/brush { ticks_per_second }
 import ./rules/photo { Photo, Shot }
 import ./rules/places { Place }
@@ -11,11 +12,13 @@ const tick_ms = 1000.0 / F64(ticks_per_second)
 // A hidden tab gets no frames, so a longer gap than this is a pause, in which nothing dries.
 const longest_frame_ms = 250.0
 
+pub type Overlay = photograph(shot: Shot, is_best: Bool) | album
+
 pub var place = Place.circle
 pub var round = Round(@place.courtyard())
 
-// The photograph that's being looked at. Time stands still while there is one.
-pub var shot: Shot? = none
+// Time stands still while there's a dialog over the courtyard.
+pub var overlay: Overlay? = none
 var controls = Controls(@round.brush.head)
 
 // The time that has passed and hasn't yet made up a tick.
@@ -31,17 +34,22 @@ pub fn go_to(place: Place) {
 }
 
 pub fn start_over() {
-  @shot = none
+  @overlay = none
   @round = Round(@place.courtyard())
   @controls = Controls(@round.brush.head)
 }
 
 pub fn take_photo() {
-  @shot = Shot { photo: @sight, ticks: @round.ticks }
+  shot = Shot { photo: @sight, ticks: @round.ticks }
+  show(:photograph(shot, keepsakes.offer(@place, shot)))
+}
+
+pub fn show(overlay: Overlay) {
+  @overlay = overlay
   @controls.let_go()
 }
 
-pub fn keep_painting() { @shot = none }
+pub fn keep_painting() { @overlay = none }
 
 pub fn point(pointer: Int, target: Vector) { @controls.point(pointer, target) }
 pub fn press(pointer: Int, target: Vector) { @controls.press(pointer, target) }
@@ -50,7 +58,7 @@ pub fn lift(pointer: Int) { @controls.lift(pointer) }
 // Rounding to the nearest tick keeps a screen that runs at the game's own rate to one in each
 // frame.
 pub fn advance(elapsed_ms: F64) {
-  if @shot is not none { return }
+  if @overlay is not none { return }
   @spare_ms += min(elapsed_ms, longest_frame_ms)
   while @spare_ms > tick_ms / 2.0 {
     @spare_ms -= tick_ms

@@ -54,7 +54,7 @@ pub fn arc(center: Vector, radius: F64, from: F64, to: F64) -> Stroke {
 }
 
 // Goes on into another stroke, round a sharp corner.
-pub fn Stroke.then(self, next: Stroke) -> Stroke { Stroke { points: @points + next.points } }
+pub fn Stroke.then(take self, next: Stroke) -> Stroke { Stroke { points: @points + next.points } }
 
 // The same stroke on the other side of an upright line.
 pub fn Stroke.mirrored(self, x: F64) -> Stroke {

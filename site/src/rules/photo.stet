@@ -1,4 +1,5 @@
 // A photograph from the balcony, and its score.
+import json { Json }
 import ./brush { ticks_per_second }
 import ./design { Design }
 import ./drying { Water }
@@ -18,6 +19,8 @@ pub fn darkness_of(water: Water) -> u8 {
 pub type Photo { pub readonly darkness: List<u8> }
   claim @darkness.size == cell_count
 
+pub Photo is Json
+
 pub fn Photo.of(paving: Paving) -> Photo {
   claim every cell in 0..cell_count { (result.darkness[cell] > 0) == (paving.water[cell] > 0) }
 
@@ -26,6 +29,7 @@ pub fn Photo.of(paving: Paving) -> Photo {
 
 // A photograph, and how far into its round it was taken, which says where the cloud was.
 pub data Shot { photo: Photo, ticks: Int }
+pub Shot is Json
 
 pub fn Shot.seconds(self) -> F64 { F64(@ticks) / F64(ticks_per_second) }
 

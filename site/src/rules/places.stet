@@ -1,5 +1,6 @@
 // The courtyards that there are to paint in. They run through one summer morning, so the sun grows
 // stronger and the shade shrinks.
+import json { Json }
 import ./courtyard { Courtyard }
 import ./design { Design, Stroke }
 import ./drying { Sun }
@@ -18,6 +19,8 @@ pub table Place | title: Str  | hour: Str | sun: Sun | bucket: Vector {
   butterfly     | "Butterfly" | "11:00"   | 97       | at(480.0, 662.0)
   forever       | "Forever"   | "12:00"   | 100      | at(110.0, 120.0)
 }
+
+pub Place is Json
 
 pub table Place.advice(self) -> Str {
   :circle    => "One brushful will do, if you keep moving. Begin in the shade and end in the sun."

@@ -1,7 +1,9 @@
 // A button for each courtyard, with a sketch of its design.
 import ../game
+import ../keepsakes
 import ../rules/design { Stroke, half_width }
 import ../rules/places { Place }
+import ./stars { Stars }
 
 pub view Picker() {
   <nav class="picker" aria-label="Courtyards">
@@ -13,6 +15,7 @@ pub view Picker() {
         on.click={game.go_to(place)}
       >
         <Sketch place={place}/>
+        <Stars count={keepsakes.stars_at(place)}/>
       </button>
     }
   </nav>

@@ -9,7 +9,7 @@ import ../rules/photo { Shot, Tally, star_percents }
 import ../rules/places { Place }
 import ./stars { Stars }
 
-pub view PrintDialog(place: Place, shot: Shot) {
+pub view PrintDialog(place: Place, shot: Shot, is_best: Bool) {
   var is_marked = false
   live tally = shot.photo.tally(place.courtyard().design)
 
@@ -23,7 +23,10 @@ pub view PrintDialog(place: Place, shot: Shot) {
       <figcaption>"{place.title}, {place.hour}"</figcaption>
     </figure>
     <div class="result">
-      <Stars count={@tally.stars()}/>
+      <div class="row">
+        <Stars count={@tally.stars()}/>
+        if is_best { <span class="badge primary">"Your best here"</span> }
+      </div>
       <h2>{verdict(@tally)}</h2>
       <Reckoning tally={@tally} is_marked={@is_marked}/>
       <p class="next-star">{next_star(@tally)}</p>
@@ -98,8 +101,8 @@ fn next_star(tally: Tally) -> Text {
   "The next star is at {tally.score_for(percent).with_commas()}."
 }
 
-action save(place: Place, shot: Shot, tally: Tally) {
-  skip if running
+pub action save(place: Place, shot: Shot, tally: Tally) {
+  skip if running for place
 
   caption = "{place.title}: {tally.score().with_commas()} of {tally.design_size.with_commas()}"
   picture = await mounted(place.courtyard(), shot, caption).blob("image/png")

@@ -1,0 +1,61 @@
+// The best photograph from each courtyard, side by side.
+import icons { Icon }
+import widgets/dialog
+import ../game
+import ../keepsakes
+import ../rules/photo { star_percents }
+import ../rules/places { Place }
+import ./picker { Sketch }
+import ./print { Print }
+import ./stars { Stars }
+
+pub view AlbumDialog() {
+  live stars = Place.all.sum(place => keepsakes.stars_at(place))
+
+  <dialog.Dialog class="album light" aria-label="Album" on.close={game.keep_painting()}>
+    <header>
+      <hgroup>
+        <h2>"Album"</h2>
+        <p>
+          if keepsakes.album.best.is_empty() {
+            "Your best photograph of each courtyard will be kept here."
+          } else {
+            "{@stars} of {Place.all.size * star_percents.size} stars"
+          }
+        </p>
+      </hgroup>
+      <button class="ghost icon" aria-label="Close" on.click={game.keep_painting()}>
+        <Icon name={icons.x}/>
+      </button>
+    </header>
+    <ul>
+      for place in Place.all { <Leaf place={place}/> }
+    </ul>
+  </dialog.Dialog>
+}
+
+view Leaf(place: Place) {
+  <li class="print">
+    <button class="plain" aria-label="Paint {place.title}" on.click={game.go_to(place)}>
+      if keepsakes.album.best.get(place) is some(shot) {
+        <Print place={place} shot={shot} scale={0.5}/>
+      } else {
+        <span class="blank"><Sketch place={place}/></span>
+      }
+    </button>
+    <div class="caption">
+      <span class="title">{place.title}</span>
+      shot = keepsakes.album.best.get(place) else return
+      tally = keepsakes.tallies.get(place) else return
+      <span class="best">{tally.score().with_commas()}</span>
+      <Stars count={tally.stars()}/>
+      <button
+        class="ghost icon small"
+        aria-label="Save {place.title}"
+        on.click={print.save(place, shot, tally)}
+      >
+        <Icon name={icons.download}/>
+      </button>
+    </div>
+  </li>
+}

@@ -1,0 +1,61 @@
+import test_tabs { BrowserTab, css, open_blank_tab }
+import ../player { dab, figures_in, open_game, paint_circle }
+
+with test_tabs
+
+fn photographed_score(tab: BrowserTab) -> Int {
+  tab.click("Take the photograph")
+  figures_in(tab, ".final dd")[0]
+}
+
+test "the album keeps the best photograph, through a worse one and a reload" {
+  set_time_limit(120s)
+  tab = open_game()
+  paint_circle(tab, degrees: 180)
+  best = photographed_score(tab)
+  expect tab.is_visible("Your best here") and 1110 <= best < 1850
+  tab.click("Try again")
+  dab(tab, 285.0, 360.0)
+  expect 0 < photographed_score(tab) < best and not tab.is_visible("Your best here")
+  tab.reload()
+  expect tab.name_of(css("[aria-label=Circle] .stars")) == "1 of 3 stars"
+  expect tab.name_of(css("[aria-label=Fish] .stars")) == "0 of 3 stars"
+  tab.click("Album")
+  expect tab.is_visible("1 of 24 stars") and figures_in(tab, ".best") == [best]
+  tab.click("Save Circle")
+  expect test_tabs.becomes_true(5s, () => tab.downloads().size == 1)
+}
+
+test "two tabs add to the same album" {
+  (first, second) = (open_game(), open_game())
+  second.click("Boat")
+  dab(first, 285.0, 360.0)
+  dab(second, 300.0, 500.0)
+  scores = [photographed_score(first), photographed_score(second)]
+  first.click("Keep painting")
+  first.click("Album")
+  expect figures_in(first, ".best") == scores
+}
+
+test "an empty album says what it's for, and a blank page leads to its courtyard" {
+  tab = open_game()
+  expect photographed_score(tab) == 0
+  tab.click("Keep painting")
+  tab.click("Album")
+  expect tab.is_visible("Your best photograph of each courtyard will be kept here.")
+  tab.click("Paint Tea")
+  expect tab.texts(css(".place h2")) == ["Tea 8:00"] and tab.count(css("dialog")) == 0
+}
+
+test "a photograph is still scored if the saved album is damaged, or there's no room for it" {
+  tab = open_game()
+  if each(true, false) {
+    tab.store(:local, "courtyard-album", `{"best":[["circle",{"photo":{"darkness":"AAAA"}}]]}`)
+    tab.reload()
+  } else {
+    tab.set_storage_full(true)
+  }
+
+  dab(tab, 285.0, 360.0)
+  expect photographed_score(tab) > 0
+}
