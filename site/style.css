@@ -198,3 +198,15 @@ dialog > header h2 { font-size: 1.6rem }
 .blank .sketch { max-width: 60% }
 .caption { display: flex; gap: 8px; align-items: center; height: 42px; font-size: 0.875rem }
 .caption .title { margin-inline: 4px auto; font: italic 1.05rem var(--font-heading) }
+
+dialog.help { width: min(640px, 100vw - 24px); max-width: none; padding: 24px 28px }
+.lessons { display: grid; gap: 12px; padding: 0; list-style: none }
+.lessons li { display: flex; gap: 14px; margin: 0 }
+.lessons svg { flex: none; width: 22px; height: 22px; color: var(--primary-text) }
+.keys { display: grid; grid-template-columns: 1fr 1fr; gap: 32px; align-items: start; padding-top: 14px; border-top: 1px solid var(--track); font-size: 0.875rem }
+.shutter kbd { border: 0; background: #ffffff30; color: inherit; box-shadow: none }
+
+/* A phone has no keys to explain. */
+@media (hover: none), (max-width: 560px) {
+  .keys, .shutter kbd { display: none }
+}

@@ -1,14 +1,16 @@
 // The page: the courtyard, and a panel beside it.
 import icons { Icon }
+import ./commands
 import ./game
 import ./views/album { AlbumDialog }
 import ./views/gauges { Conditions, Score }
+import ./views/help { HelpDialog }
 import ./views/picker { Picker }
 import ./views/print { PrintDialog }
 import ./views/stage { Stage }
 
 view Page() {
-  <main class="game light">
+  <main class="game light" on.keydown={commands.hear(event)}>
     <header class="masthead"><h1>"Before the Courtyard Dries"</h1></header>
     <div class="stage"><Stage/></div>
     <aside class="panel">
@@ -19,8 +21,8 @@ view Page() {
       <Score tally={game.tally}/>
       <Conditions/>
       <div class="actions">
-        <button class="primary shutter" on.click={game.take_photo()}>
-          <Icon name={icons.camera}/>"Take the photograph"
+        <button class="primary shutter" aria-keyshortcuts="p" on.click={game.take_photo()}>
+          <Icon name={icons.camera}/>"Take the photograph"<kbd aria-hidden="true">"P"</kbd>
         </button>
         <button on.click={game.start_over()}><Icon name={icons.rotate_ccw}/>"Start over"</button>
       </div>
@@ -28,6 +30,9 @@ view Page() {
       <footer class="tools">
         <button class="ghost" on.click={game.show(:album)}>
           <Icon name={icons.images}/>"Album"
+        </button>
+        <button class="ghost" on.click={game.show(:help)}>
+          <Icon name={icons.circle_help}/>"Help"
         </button>
       </footer>
     </aside>
@@ -38,6 +43,7 @@ view Page() {
         is_best={is_best}
       />
       some(:album) => <AlbumDialog/>
+      some(:help) => <HelpDialog/>
       none => {}
     }
   </main>

@@ -61,3 +61,18 @@ test "starting over or changing courtyards gives dry stones and a full brush" {
   expect figures_in(tab, ".sum") == [0, 0] and tab.is_visible("400 ml")
   expect not looks_wet(tab, 100.0, 100.0)
 }
+
+test "the shortcuts open the help and the album, and start over" {
+  tab = open_game()
+  dab(tab, 100.0, 100.0)
+  tab.press("?")
+  expect tab.is_visible(test_tabs.role(:dialog, "How to play"))
+  tab.click("Close")
+  tab.press("b")
+  expect tab.is_visible(test_tabs.role(:dialog, "Album"))
+  tab.press("r")
+  tab.click("Close")
+  expect tab.is_visible("386 ml")
+  tab.press("r")
+  expect tab.is_visible("400 ml")
+}

@@ -1,14 +1,51 @@
-// Turns the pointer into a hand on the brush.
-import ./rules/brush { Hand }
-import ./rules/vector { Vector }
+// Turns the pointer and the keys into a hand on the brush.
+import ./rules/brush { Hand, ticks_per_second }
+import ./rules/grid
+import ./rules/vector { Vector, at }
+
+pub table Key | direction: Vector {
+  left        | at(-1.0, 0.0)
+  right       | at(1.0, 0.0)
+  up          | at(0.0, -1.0)
+  down        | at(0.0, 1.0)
+  press       | at(0.0, 0.0)
+  slow        | at(0.0, 0.0)
+}
+
+// Keys go by their place on the keyboard, so that WASD is a cluster in any layout.
+pub table key_for(code: Str) -> Key? {
+  "ArrowLeft" or "KeyA"       => :left
+  "ArrowRight" or "KeyD"      => :right
+  "ArrowUp" or "KeyW"         => :up
+  "ArrowDown" or "KeyS"       => :down
+  "Space"                     => :press
+  "ShiftLeft" or "ShiftRight" => :slow
+  else                        => none
+}
+
+// In units a second.
+table key_speed(is_pressing: Bool, is_slow: Bool) -> F64 {
+  _    | true => 120.0
+  true | _    => 240.0
+  _    | _    => 540.0
+}
+
+// The keys ease the hand's velocity round, which turns their eight directions into curves.
+const key_easing = 0.16
 
 // `pointer` is the id of the pointer that's pressing. A second finger is ignored while it is.
-pub type Controls { target: Vector, pointer: Int? = none }
+pub type Controls {
+  target: Vector,
+  pointer: Int? = none,
+  keys: List<Key> = [],
+  glide: Vector = Vector {},
+}
 
 pub fn Controls.new(target: Vector) -> Controls { Controls { target } }
 
+// A mouse that's nudged while someone paints with the keys doesn't drag the brush away.
 pub fn Controls.point(edit self, pointer: Int, target: Vector) {
-  if @pointer is none or @pointer == pointer { @target = target }
+  if @pointer == pointer or (@pointer is none and @keys.is_empty()) { @target = target }
 }
 
 pub fn Controls.press(edit self, pointer: Int, target: Vector) {
@@ -20,6 +57,21 @@ pub fn Controls.lift(edit self, pointer: Int) {
   if @pointer == pointer { @pointer = none }
 }
 
-pub fn Controls.let_go(edit self) { @pointer = none }
+pub fn Controls.hold(edit self, key: Key) {
+  if not @keys.has(key) { @keys.push(key) }
+}
 
-pub fn Controls.hand(self) -> Hand { Hand { target: @target, is_pressing: @pointer is not none } }
+pub fn Controls.release(edit self, key: Key) { @keys.retain(held => held != key) }
+
+pub fn Controls.let_go(edit self) { self = Controls(@target) }
+
+// What the player does in the next tick.
+pub fn Controls.next_hand(edit self) -> Hand {
+  is_pressing = @pointer is not none or @keys.has(:press)
+  var heading = Vector {}
+  for key in @keys { heading += key.direction }
+  wanted = heading.limited_to(1.0) * key_speed(is_pressing, @keys.has(:slow))
+  @glide = @glide.toward(wanted, key_easing)
+  @target = grid.nearest_inside(@target + @glide / F64(ticks_per_second))
+  Hand { target: @target, is_pressing }
+}

@@ -1,5 +1,5 @@
 // The state of the game, and the things that a player can do to it.
-import ./controls { Controls }
+import ./controls { Controls, Key }
 import ./keepsakes
 import ./rules/brush { ticks_per_second }
 import ./rules/photo { Photo, Shot }
@@ -12,7 +12,7 @@ const tick_ms = 1000.0 / F64(ticks_per_second)
 // A hidden tab gets no frames, so a longer gap than this is a pause, in which nothing dries.
 const longest_frame_ms = 250.0
 
-pub type Overlay = photograph(shot: Shot, is_best: Bool) | album
+pub type Overlay = photograph(shot: Shot, is_best: Bool) | album | help
 
 pub var place = Place.circle
 pub var round = Round(@place.courtyard())
@@ -34,7 +34,7 @@ pub fn go_to(place: Place) {
 }
 
 pub fn start_over() {
-  @overlay = none
+  keep_painting()
   @round = Round(@place.courtyard())
   @controls = Controls(@round.brush.head)
 }
@@ -49,11 +49,19 @@ pub fn show(overlay: Overlay) {
   @controls.let_go()
 }
 
-pub fn keep_painting() { @overlay = none }
+// The courtyard takes the focus back, or else Space would press the last button again.
+pub fn keep_painting() {
+  @overlay = none
+  Window.focus("courtyard")
+}
 
 pub fn point(pointer: Int, target: Vector) { @controls.point(pointer, target) }
 pub fn press(pointer: Int, target: Vector) { @controls.press(pointer, target) }
 pub fn lift(pointer: Int) { @controls.lift(pointer) }
+
+pub fn hold(key: Key) { @controls.hold(key) }
+pub fn release(key: Key) { @controls.release(key) }
+pub fn let_go() { @controls.let_go() }
 
 // Rounding to the nearest tick keeps a screen that runs at the game's own rate to one in each
 // frame.
@@ -62,7 +70,7 @@ pub fn advance(elapsed_ms: F64) {
   @spare_ms += min(elapsed_ms, longest_frame_ms)
   while @spare_ms > tick_ms / 2.0 {
     @spare_ms -= tick_ms
-    @round.step(@controls.hand())
+    @round.step(@controls.next_hand())
   }
 }
 

@@ -5,6 +5,7 @@ import ../game
 import ../keepsakes
 import ../rules/photo { star_percents }
 import ../rules/places { Place }
+import ./heading { DialogHeading }
 import ./picker { Sketch }
 import ./print { Print }
 import ./stars { Stars }
@@ -13,21 +14,13 @@ pub view AlbumDialog() {
   live stars = Place.all.sum(place => keepsakes.stars_at(place))
 
   <dialog.Dialog class="album light" aria-label="Album" on.close={game.keep_painting()}>
-    <header>
-      <hgroup>
-        <h2>"Album"</h2>
-        <p>
-          if keepsakes.album.best.is_empty() {
-            "Your best photograph of each courtyard will be kept here."
-          } else {
-            "{@stars} of {Place.all.size * star_percents.size} stars"
-          }
-        </p>
-      </hgroup>
-      <button class="ghost icon" aria-label="Close" on.click={game.keep_painting()}>
-        <Icon name={icons.x}/>
-      </button>
-    </header>
+    <DialogHeading title="Album">
+      if keepsakes.album.best.is_empty() {
+        "Your best photograph of each courtyard will be kept here."
+      } else {
+        "{@stars} of {Place.all.size * star_percents.size} stars"
+      }
+    </DialogHeading>
     <ul>
       for place in Place.all { <Leaf place={place}/> }
     </ul>

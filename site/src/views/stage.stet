@@ -1,5 +1,6 @@
 // The canvas on which the courtyard is shown and painted.
 import browser
+import ../controls { key_for }
 import ../drawing/broom { draw_brush }
 import ../drawing/pen { Pen, pen_for }
 import ../drawing/scene { Scene }
@@ -11,15 +12,27 @@ pub view Stage() {
   <canvas
     id="courtyard"
     key={game.place}
-    role="img"
+    role="application"
+    tabindex="0"
+    autofocus
     aria-label="The courtyard, with a design in chalk: {game.place.title}"
     on.pointerdown={if event.button == 0 { game.press(event.id, ground_under(event)) }}
     on.pointermove={game.point(event.id, ground_under(event))}
     on.pointerup={game.lift(event.id)}
     on.pointercancel={game.lift(event.id)}
+    on.keydown={hold_key(event)}
+    on.keyup={if key_for(event.code) is some(key) { game.release(key) }}
+    on.blur={game.let_go()}
     on.contextmenu.prevent={}
     on.mount={await animate(element)}
   ></canvas>
+}
+
+fn hold_key(event: KeyEvent) {
+  if event.ctrl or event.meta or event.alt { return }
+  key = key_for(event.code) else return
+  event.prevent_default()
+  game.hold(key)
 }
 
 fn ground_under(event: PointerEvent) -> Vector { at(event.x, event.y) * (grid.width / event.width) }

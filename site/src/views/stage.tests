@@ -57,3 +57,36 @@ test "a second finger neither moves the brush nor lifts it, and an interrupted t
   expect not looks_wet(tab, 650.0, 300.0) and not looks_wet(tab, 930.0, 640.0)
   expect redness_at(tab, 715.0, 545.0) > 200
 }
+
+test "the keys paint a line, even just after a button has been clicked" {
+  tab = open_game()
+  tab.click(each("Start over", "Tea"))
+  tab.key_down("right")
+  wait(400ms)
+  tab.key_up("right")
+  wait(600ms)
+  expect tab.is_visible("400 ml")
+  tab.key_down("space")
+  tab.key_down("d")
+  wait(1s)
+  tab.key_up("d")
+  tab.key_up("space")
+
+  // That's 240 units of a stroke that's about 38 wide, at 16 square units to a cell.
+  expect 500 < player.figures_in(tab, ".sum").sum() < 650
+}
+
+test "a photograph taken in mid-stroke leaves the brush lifted, and the keys working" {
+  tab = open_game()
+  move_to(tab, 500.0, 360.0)
+  wait(1s)
+  is_by_key = each(true, false)
+  if is_by_key { tab.key_down("space") } else { tab.pointer_down() }
+  wait(200ms)
+  tab.press("p")
+  expect tab.is_visible("More puddle than picture")
+  if is_by_key { tab.key_up("space") } else { tab.pointer_up() }
+  tab.press("escape")
+  wait(1s)
+  expect tab.is_visible("386 ml") and tab.is_focused(canvas())
+}

@@ -1,0 +1,12 @@
+import icons { Icon }
+import ../game
+
+// A dialog's heading, and the button that closes it.
+pub view DialogHeading(title: Str, children: view()) {
+  <header>
+    <hgroup><h2>{title}</h2><p>children()</p></hgroup>
+    <button class="ghost icon" aria-label="Close" on.click={game.keep_painting()}>
+      <Icon name={icons.x}/>
+    </button>
+  </header>
+}

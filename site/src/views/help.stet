@@ -1,0 +1,49 @@
+import icons { Icon }
+import widgets/dialog
+import widgets/shortcuts
+import ../commands
+import ../game
+import ./heading { DialogHeading }
+
+pub view HelpDialog() {
+  <dialog.Dialog class="help light" aria-label="How to play" on.close={game.keep_painting()}>
+    <DialogHeading title="How to play">
+      "Fill the chalk outline with water, so that your first stroke is still wet when you finish the last."
+    </DialogHeading>
+    <ul class="lessons">
+      <li>
+        <Icon name={icons.brush}/>
+        <p>
+          <strong>"Hold and drag to paint."</strong>
+          " The bristles trail behind, and cut inside every turn."
+        </p>
+      </li>
+      <li>
+        <Icon name={icons.droplet}/>
+        <p>
+          <strong>"Slow strokes are wetter,"</strong>
+          " and empty the brush sooner. Carry it to the bucket to fill it."
+        </p>
+      </li>
+      <li>
+        <Icon name={icons.sun}/>
+        <p><strong>"Sunny stones dry first,"</strong> " so begin in the shade."</p>
+      </li>
+      <li>
+        <Icon name={icons.camera}/>
+        <p>
+          <strong>"Take the photograph when you like."</strong>
+          " Each wet cell in the design scores one, and each outside it costs one."
+        </p>
+      </li>
+    </ul>
+    <div class="keys">
+      <dl class="shortcuts">
+        <div><dt>"Move the brush"</dt><dd><kbd>"Arrows"</kbd> " or " <kbd>"WASD"</kbd></dd></div>
+        <div><dt>"Press it down"</dt><dd>"hold " <kbd>"Space"</kbd></dd></div>
+        <div><dt>"Go slowly"</dt><dd>"hold " <kbd>"Shift"</kbd></dd></div>
+      </dl>
+      <shortcuts.Sheet commands={commands.all}/>
+    </div>
+  </dialog.Dialog>
+}
