@@ -37,6 +37,7 @@ h1, h2, h3 { font-family: var(--font-heading); font-weight: 600; color: var(--in
 .stage {
   grid-area: stage;
   position: relative;
+  container-type: inline-size;
   align-self: center;
   overflow: hidden;
   border-radius: 10px;
@@ -46,6 +47,49 @@ h1, h2, h3 { font-family: var(--font-heading); font-weight: 600; color: var(--in
 }
 
 #courtyard { display: block; width: 100%; aspect-ratio: 4 / 3; touch-action: none; cursor: crosshair }
+
+#courtyard:focus-visible { outline: none }
+
+/* A press on these words reaches the courtyard under them. */
+.welcome, .prompt { position: absolute; pointer-events: none }
+:is(.welcome, .prompt) button { pointer-events: auto }
+.welcome {
+  top: 50%;
+  left: 52.1%;
+  display: grid;
+  gap: 1.7cqw;
+  place-content: center;
+  justify-items: center;
+  width: 35cqw;
+  aspect-ratio: 1;
+  padding: 0 3cqw;
+  border-radius: 50%;
+  background: #f6efe0e6;
+  text-align: center;
+  translate: -50% -50%;
+}
+.welcome > * { margin: 0 }
+.welcome h2 { font-size: 3.5cqw; font-style: italic; line-height: 1.1 }
+.welcome p { font-size: max(1.65cqw, 12px); line-height: 1.35 }
+.prompt {
+  top: 10px;
+  left: 10px;
+  display: flex;
+  gap: 4px;
+  align-items: center;
+  padding: 5px;
+  border-radius: 10px;
+  background: #f6efe0e6;
+  font-size: 0.875rem;
+}
+.prompt span { padding: 2px 8px }
+
+@container (width < 640px) {
+  .welcome { padding: 0 }
+  .welcome h2 { font-size: 4cqw }
+  .welcome p, .welcome svg, .prompt span:not(:only-child) { display: none }
+  :is(.welcome, .prompt) button { min-height: 32px; padding-inline: 8px; font-size: 0.8rem }
+}
 
 /* The padding leaves room for focus rings inside the part that scrolls. */
 .panel {
@@ -181,7 +225,7 @@ dialog.developed > * { margin: 0 }
 }
 
 dialog.album { width: min(1160px, 100vw - 24px); max-width: none; padding: 24px 28px 32px }
-dialog > header { display: flex; justify-content: space-between; align-items: start }
+dialog > header { display: flex; flex-wrap: nowrap; justify-content: space-between; align-items: start }
 dialog > header h2 { font-size: 1.6rem }
 .album ul {
   display: grid;

@@ -2,6 +2,7 @@
 import ./controls { Controls, Key }
 import ./keepsakes
 import ./rules/brush { ticks_per_second }
+import ./rules/gardener { Gardener }
 import ./rules/photo { Photo, Shot }
 import ./rules/places { Place }
 import ./rules/round { Round }
@@ -12,6 +13,9 @@ const tick_ms = 1000.0 / F64(ticks_per_second)
 // A hidden tab gets no frames, so a longer gap than this is a pause, in which nothing dries.
 const longest_frame_ms = 250.0
 
+// The gardener lets a finished design dry for this long, and then begins again.
+const admiring_ticks = 9 * ticks_per_second
+
 pub type Overlay = photograph(shot: Shot, is_best: Bool) | album | help
 
 pub var place = Place.circle
@@ -20,6 +24,13 @@ pub var round = Round(@place.courtyard())
 // Time stands still while there's a dialog over the courtyard.
 pub var overlay: Overlay? = none
 var controls = Controls(@round.brush.head)
+
+// The gardener has the brush until the player takes it.
+var gardener: Gardener? = Gardener(@round.courtyard.design.strokes)
+pub live is_watching = @gardener is not none
+
+// Whether the player has put the brush down since the page opened.
+pub var has_painted = false
 
 // The time that has passed and hasn't yet made up a tick.
 var spare_ms = 0.0
@@ -37,9 +48,17 @@ pub fn start_over() {
   keep_painting()
   @round = Round(@place.courtyard())
   @controls = Controls(@round.brush.head)
+  @gardener = none
 }
 
+pub fn watch_gardener() {
+  @round = Round(@place.courtyard())
+  @gardener = Gardener(@round.courtyard.design.strokes)
+}
+
+// The gardener's work isn't the player's to keep.
 pub fn take_photo() {
+  if @is_watching { return }
   shot = Shot { photo: @sight, ticks: @round.ticks }
   show(:photograph(shot, keepsakes.offer(@place, shot)))
 }
@@ -55,11 +74,19 @@ pub fn keep_painting() {
   Window.focus("courtyard")
 }
 
+pub fn press(pointer: Int, target: Vector) {
+  if @is_watching { start_over() }
+  @controls.press(pointer, target)
+}
+
+pub fn hold(key: Key) {
+  if @is_watching and key != :slow { start_over() }
+  @controls.hold(key)
+}
+
 pub fn point(pointer: Int, target: Vector) { @controls.point(pointer, target) }
-pub fn press(pointer: Int, target: Vector) { @controls.press(pointer, target) }
 pub fn lift(pointer: Int) { @controls.lift(pointer) }
 
-pub fn hold(key: Key) { @controls.hold(key) }
 pub fn release(key: Key) { @controls.release(key) }
 pub fn let_go() { @controls.let_go() }
 
@@ -70,7 +97,17 @@ pub fn advance(elapsed_ms: F64) {
   @spare_ms += min(elapsed_ms, longest_frame_ms)
   while @spare_ms > tick_ms / 2.0 {
     @spare_ms -= tick_ms
+    tick()
+  }
+}
+
+fn tick() {
+  if edit @gardener is some(gardener) {
+    @round.step(gardener.next_hand(@round))
+    if gardener.ticks_rested > admiring_ticks { watch_gardener() }
+  } else {
     @round.step(@controls.next_hand())
+    if @round.brush.is_down and not @round.is_dipping() { @has_painted = true }
   }
 }
 

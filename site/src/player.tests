@@ -5,6 +5,7 @@ import test_tabs { BrowserTab, css, open_tab, wait }
 pub fn open_game() -> BrowserTab {
   tab = open_tab("/")
   tab.set_frame_rate(5)
+  tab.click("Take the brush")
   tab
 }
 

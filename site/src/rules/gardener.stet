@@ -17,7 +17,11 @@ const linger = 35.0
 
 type Chore = dipping | approaching | painting(distance: F64)
 
-pub type Gardener { strokes_left: List<Stroke>, chore: Chore = :dipping }
+pub type Gardener {
+  strokes_left: List<Stroke>,
+  chore: Chore = :dipping,
+  pub readonly ticks_rested: Int = 0,
+}
 
 pub fn Gardener.new(strokes: [Stroke]) -> Gardener { Gardener { strokes_left: strokes } }
 
@@ -25,7 +29,11 @@ pub fn Gardener.is_done(self) -> Bool { @strokes_left.is_empty() }
 
 // What the gardener does in the next tick.
 pub fn Gardener.next_hand(edit self, round: Round) -> Hand {
-  stroke = @strokes_left.first() else return Hand { target: round.courtyard.bucket }
+  stroke = @strokes_left.first() else {
+    @ticks_rested += 1
+    return Hand { target: round.courtyard.bucket }
+  }
+
   match @chore {
     :dipping => {
       if round.reservoir.water == capacity { @chore = :approaching }

@@ -52,6 +52,7 @@ test "a photograph is still scored if the saved album is damaged, or there's no 
   if each(true, false) {
     tab.store(:local, "courtyard-album", `{"best":[["circle",{"photo":{"darkness":"AAAA"}}]]}`)
     tab.reload()
+    tab.click("Take the brush")
   } else {
     tab.set_storage_full(true)
   }

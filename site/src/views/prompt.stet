@@ -1,0 +1,24 @@
+// A few words over the courtyard, for someone who isn't painting yet.
+import icons { Icon }
+import ../game
+
+pub view Prompt() {
+  if game.is_watching and game.place == :circle {
+    // This one fits inside the circle, so the gardener paints round it.
+    <div class="welcome">
+      <h2>"Paint with water."<br/>"Beat the sun."</h2>
+      <p>"Fill the outline, and photograph it while your first stroke is still wet."</p>
+      <TakeBrush/>
+    </div>
+  } else if game.is_watching {
+    <div class="prompt"><span>"The gardener is painting."</span><TakeBrush/></div>
+  } else if not game.has_painted {
+    <div class="prompt"><span>"Hold and drag along the chalk to paint."</span></div>
+  }
+}
+
+view TakeBrush() {
+  <button class="primary" on.click={game.start_over()}>
+    <Icon name={icons.brush}/>"Take the brush"
+  </button>
+}
