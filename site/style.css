@@ -79,7 +79,8 @@ h1, h2, h3 { font-family: var(--font-heading); font-weight: 600; color: var(--in
   align-items: center;
   padding: 5px;
   border-radius: 10px;
-  background: #f6efe0e6;
+  background: var(--paper);
+  box-shadow: 0 2px 8px #22303f40;
   font-size: 0.875rem;
 }
 .prompt span { padding: 2px 8px }

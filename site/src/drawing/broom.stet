@@ -11,10 +11,10 @@ pub fn draw_brush(pen: Pen, brush: Brush, fullness: F64) {
   lift = if brush.is_down { Vector {} } else { at(2.0, -9.0) }
 
   // The handle leans the way that it's being pulled.
-  lean = at(74.0, -128.0) + brush.velocity * 0.09
-  collar = brush.head + lift + lean * 0.2
+  lean = at(100.0, -175.0) + brush.velocity * 0.12
+  collar = brush.head + lift + lean * 0.14
   disc(pen, brush.head + at(3.0, 3.0), head_radius, shadow_color)
-  line(pen, [brush.head, brush.head + at(lean.x + 110.0, 40.0)], 8.0, shadow_color)
+  line(pen, [brush.head, brush.head + at(lean.x + 120.0, 90.0)], 8.0, shadow_color)
   draw_gauge(pen, brush.head, fullness)
   draw_bristles(pen, brush, collar, lift, fullness)
   draw_handle(pen, collar, lean)
@@ -54,7 +54,7 @@ fn draw_handle(pen: Pen, collar: Vector, lean: Vector) {
     line(pen, [knot - half, knot + half], 2.0, "#7d5a20")
   }
 
-  line(pen, [collar, collar.toward(end, 0.07)], 19.0, "#a8321f")
+  line(pen, [collar, collar.toward(end, 0.06)], 19.0, "#a8321f")
   line(pen, [collar - side * 4.0, collar.toward(end, 0.08) - side * 4.0], 2.5, "#e27b62")
 }
 

@@ -36,3 +36,23 @@ fn draw_surface(pen: Pen, center: Vector) {
   pen.fill()
   oval(pen, center + at(14.0, 17.0), 12.0, 4.0, -0.7, "#ffffff55")
 }
+
+// Rings spread across the water while the brush is in it.
+pub fn draw_ripples(pen: Pen, center: Vector, seconds: F64) {
+  for ripple in 0..3 {
+    age = (seconds * 0.9 + F64(ripple) / 3.0).floor_mod(1.0)
+    ring(
+      pen,
+      center,
+      water_radius * (0.4 + 0.6 * age),
+      1.5,
+      "rgb(255 255 255 / {0.7 * (1.0 - age)})",
+    )
+  }
+}
+
+// A ring swells round the bucket, to call back a brush that's running dry.
+pub fn draw_beckoning(pen: Pen, center: Vector, seconds: F64) {
+  age = seconds.floor_mod(1.0)
+  ring(pen, center, bucket_radius + 3.0 + 26.0 * age, 5.0, "rgb(24 146 196 / {1.0 - age})")
+}

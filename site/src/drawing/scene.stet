@@ -3,19 +3,28 @@ import browser
 import ../rules/courtyard { Courtyard }
 import ../rules/photo { Photo }
 import ./bucket
+import ./garden
 import ./pen { Pen, new_layer, show_layer }
 import ./shade
 import ./stones
 import ./water { WaterLayer }
 
 // The layers are drawn once for a courtyard, except for the water's.
-pub type Scene { courtyard: Courtyard, ground: Pen, shadows: Pen, water: WaterLayer }
+pub type Scene { courtyard: Courtyard, ground: Pen, shadows: Pen, plants: Pen, water: WaterLayer }
 
 pub fn Scene.new(courtyard: Courtyard, scale: F64, has_chalk: Bool) -> Scene {
   ground = new_layer(scale)
   stones.draw_stones(ground, courtyard.slabs)
   if has_chalk { stones.draw_chalk(ground, courtyard.design, scale) }
-  Scene { courtyard, ground, shadows: shade.shadow_layer(courtyard.light), water: WaterLayer() }
+  plants = new_layer(scale)
+  garden.draw_plants(plants, courtyard)
+  Scene {
+    courtyard,
+    ground,
+    shadows: shade.shadow_layer(courtyard.light),
+    plants,
+    water: WaterLayer(),
+  }
 }
 
 pub fn Scene.draw(self, pen: Pen, sight: Photo, seconds: F64) {
@@ -24,4 +33,6 @@ pub fn Scene.draw(self, pen: Pen, sight: Photo, seconds: F64) {
   shade.draw_sun_on_stones(pen, @courtyard.slabs, @courtyard.sun_after(seconds))
   show_layer(pen, @shadows, opacity: 0.2)
   bucket.draw_bucket(pen, @courtyard.bucket)
+  show_layer(pen, @plants)
+  if @courtyard.light.has_cloud { shade.draw_cloud(pen, seconds) }
 }

@@ -3,10 +3,11 @@ import browser
 import math { tau }
 import random { Rng }
 import ../rules/drying { Sun }
-import ../rules/light { Light }
+import ../rules/grid
+import ../rules/light { Light, cloud_center, cloud_radius }
 import ../rules/masonry { Slab }
 import ../rules/vector { Vector }
-import ./pen { Pen, between, disc, new_layer, oval, polygon, scattered }
+import ./pen { Pen, between, new_layer, oval, polygon, scattered }
 
 const shade_color = "#1c4488"
 
@@ -42,4 +43,14 @@ pub fn draw_sun_on_stones(pen: Pen, slabs: [Slab], sun: [Sun]) {
   }
 
   pen.global_alpha = 1
+}
+
+// The stones are dimmed by the cloud as well, so this only softens the steps between them.
+pub fn draw_cloud(pen: Pen, seconds: F64) {
+  center = cloud_center(seconds)
+  gloom = pen.create_radial_gradient(center.x, center.y, 0, center.x, center.y, cloud_radius)
+  gloom.add_color_stop(0.68, "{shade_color}33")
+  gloom.add_color_stop(1, "{shade_color}00")
+  pen.fill_style = gloom
+  pen.fill_rect(center.x - cloud_radius, 0, cloud_radius * 2.0, grid.height)
 }

@@ -1,5 +1,4 @@
-// The courtyards that there are to paint in. They run through one summer morning, so the sun grows
-// stronger and the shade shrinks.
+// The courtyards that there are to paint in. They run through one summer morning, to noon.
 import json { Json }
 import ./courtyard { Courtyard }
 import ./design { Design, Stroke }
@@ -24,13 +23,13 @@ pub Place is Json
 
 pub table Place.advice(self) -> Str {
   :circle    => "One brushful will do, if you keep moving. Begin in the shade and end in the sun."
-  :fish      => "This takes more than one brushful. The tail lies under the tree, so it can wait for you."
+  :fish      => "This takes more than one brushful. Begin with the tail, which lies under the tree."
   :tea       => "The cup is under the awning, and the steam is in the sun. Steam never lasts."
-  :cat       => "Round the ears, lead wide. The bristles cut every corner."
+  :cat       => "The bristles cut every corner, so lead the brush past the tips of the ears."
   :boat      => "Washing hangs over the hull. Fill the brush before you raise the sails."
   :umbrella  => "There's no shade here but the cloud's. Watch where it's going."
   :butterfly => "Three wings lie under the trees. Go slowly wherever the sun gets through."
-  :forever   => "This is 永, which means “forever”. It's noon, and the bucket is a long way off."
+  :forever   => "This character means “forever”. It's noon, there's one parasol, and the bucket is far off."
 }
 
 pub fn Place.next(self) -> Place? { Place.all.get(Int(self) + 1) }
@@ -55,7 +54,7 @@ table Place.shadows(self) -> List<Shadow> {
   :circle    => [solid([(0, 0), (470, 0), (330, 720), (0, 720)]), tree(930, 30, 190)]
   :fish      => [tree(880, 170, 330), tree(720, 560, 230), solid([(0, 0), (90, 0), (40, 720), (0, 720)])]
   :tea       => [awning(), tree(940, 20, 170)]
-  :cat       => [solid([(960, 190), (960, 720), (150, 720), (250, 330), (640, 290)]), tree(10, 20, 150)]
+  :cat => [roof(), tree(10, 20, 170)]
   :boat      => washing() + [tree(950, 40, 160)]
   :umbrella  => []
   :butterfly => [tree(170, 190, 300), tree(300, 540, 190), tree(680, 580, 185)]
@@ -65,6 +64,12 @@ table Place.shadows(self) -> List<Shadow> {
 fn solid(corners: [(Int, Int)]) -> Shadow { :solid(corners.map(((x, y)) => at(F64(x), F64(y)))) }
 
 fn tree(x: Int, y: Int, radius: Int) -> Shadow { :leafy(at(F64(x), F64(y)), F64(radius)) }
+
+// A gable, with a chimney.
+fn roof() -> Shadow {
+  chimney = [(715, 335), (725, 235), (815, 235), (805, 360)]
+  solid([(0, 430), (480, 270)] + chimney + [(960, 400), (960, 720), (0, 720)])
+}
 
 // An awning has a scalloped edge.
 fn awning() -> Shadow {

@@ -2,9 +2,12 @@
 import browser
 import ../controls { key_for }
 import ../drawing/broom { draw_brush }
+import ../drawing/bucket
+import ../drawing/garden { draw_petals }
 import ../drawing/pen { Pen, pen_for }
 import ../drawing/scene { Scene }
 import ../game
+import ../rules/brush { running_low }
 import ../rules/grid
 import ../rules/vector { Vector, at }
 
@@ -58,7 +61,16 @@ fn animate(canvas: HTMLCanvasElement) {
 fn draw(pen: Pen, scene: Scene) {
   round = game.round
   scene.draw(pen, game.sight, round.seconds())
+  if round.is_dipping() {
+    bucket.draw_ripples(pen, round.courtyard.bucket, round.seconds())
+  } else if round.fullness() < running_low {
+    bucket.draw_beckoning(pen, round.courtyard.bucket, round.seconds())
+  }
+
   draw_brush(pen, round.brush, round.fullness())
+  if not Window.matches_media("(prefers-reduced-motion: reduce)") {
+    draw_petals(pen, round.seconds())
+  }
 }
 
 // This goes up by halves, so that dragging the window's edge doesn't lay the stones at every step.
