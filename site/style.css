@@ -154,6 +154,7 @@ h1, h2, h3 { font-family: var(--font-heading); font-weight: 600; color: var(--in
 .picker button:hover { background: var(--track) }
 .picker button[aria-pressed="true"] { background: var(--ink); color: var(--paper) }
 .picker .stars { font-size: 0.75rem }
+.tools button[aria-pressed]:not(:hover) { background: none; color: inherit }
 .tools { display: flex; justify-content: space-between; margin-top: -6px }
 .sketch { width: 100%; max-width: 56px; height: auto; fill: none; stroke: currentColor; stroke-linecap: round; stroke-linejoin: round }
 

@@ -76,3 +76,13 @@ test "the shortcuts open the help and the album, and start over" {
   tab.press("r")
   expect tab.is_visible("400 ml")
 }
+
+test "the sound can be turned off, and stays off" {
+  tab = open_game()
+  expect tab.attribute("Sound", "aria-pressed") == "true"
+  tab.click("Sound")
+  tab.reload()
+  expect tab.attribute("Sound", "aria-pressed") == "false"
+  tab.press("m")
+  expect tab.attribute("Sound", "aria-pressed") == "true"
+}

@@ -1,13 +1,15 @@
 // The keyboard's shortcuts.
 import widgets/shortcuts { Command }
 import ./game
+import ./sounds
 
-pub type Shortcut = photograph | start_over | album | help
+pub type Shortcut = photograph | start_over | album | sound | help
 
 pub const all: List<Command<Shortcut>> = [
   Command { id: :photograph, label: "Take the photograph", keys: "p" },
   Command { id: :start_over, label: "Start over", keys: "r" },
   Command { id: :album, label: "Open the album", keys: "b" },
+  Command { id: :sound, label: "Turn the sound on or off", keys: "m" },
   Command { id: :help, label: "Show this help", keys: "?" },
 ]
 
@@ -20,6 +22,7 @@ pub fn hear(event: KeyEvent) {
     :photograph => game.take_photo()
     :start_over => game.start_over()
     :album => game.show(:album)
+    :sound => sounds.toggle()
     :help => game.show(:help)
   }
 }

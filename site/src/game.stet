@@ -5,8 +5,10 @@ import ./rules/brush { ticks_per_second }
 import ./rules/gardener { Gardener }
 import ./rules/photo { Photo, Shot }
 import ./rules/places { Place }
+import ./rules/reservoir { top_speed }
 import ./rules/round { Round }
 import ./rules/vector { Vector }
+import ./sounds
 
 const tick_ms = 1000.0 / F64(ticks_per_second)
 
@@ -49,6 +51,7 @@ pub fn start_over() {
   @round = Round(@place.courtyard())
   @controls = Controls(@round.brush.head)
   @gardener = none
+  sounds.wake()
 }
 
 pub fn watch_gardener() {
@@ -60,6 +63,7 @@ pub fn watch_gardener() {
 pub fn take_photo() {
   if @is_watching { return }
   shot = Shot { photo: @sight, ticks: @round.ticks }
+  sounds.shutter(@tally.stars())
   show(:photograph(shot, keepsakes.offer(@place, shot)))
 }
 
@@ -84,9 +88,13 @@ pub fn hold(key: Key) {
   @controls.hold(key)
 }
 
-pub fn point(pointer: Int, target: Vector) { @controls.point(pointer, target) }
-pub fn lift(pointer: Int) { @controls.lift(pointer) }
+// A phone allows sound when a finger lifts, and not when it lands.
+pub fn lift(pointer: Int) {
+  @controls.lift(pointer)
+  sounds.wake()
+}
 
+pub fn point(pointer: Int, target: Vector) { @controls.point(pointer, target) }
 pub fn release(key: Key) { @controls.release(key) }
 pub fn let_go() { @controls.let_go() }
 
@@ -106,8 +114,18 @@ fn tick() {
     @round.step(gardener.next_hand(@round))
     if gardener.ticks_rested > admiring_ticks { watch_gardener() }
   } else {
-    @round.step(@controls.next_hand())
-    if @round.brush.is_down and not @round.is_dipping() { @has_painted = true }
+    tick_for_player()
+  }
+}
+
+fn tick_for_player() {
+  was_dipping = @round.is_dipping()
+  @round.step(@controls.next_hand())
+  if @round.is_dipping() {
+    if not was_dipping { sounds.plop() }
+  } else if @round.brush.is_down {
+    @has_painted = true
+    sounds.sweep(F64(@round.brush.speed()) / F64(top_speed), @round.fullness())
   }
 }
 

@@ -54,7 +54,7 @@ table Place.shadows(self) -> List<Shadow> {
   :circle    => [solid([(0, 0), (470, 0), (330, 720), (0, 720)]), tree(930, 30, 190)]
   :fish      => [tree(880, 170, 330), tree(720, 560, 230), solid([(0, 0), (90, 0), (40, 720), (0, 720)])]
   :tea       => [awning(), tree(940, 20, 170)]
-  :cat => [roof(), tree(10, 20, 170)]
+  :cat       => [roof(), tree(10, 20, 170)]
   :boat      => washing() + [tree(950, 40, 160)]
   :umbrella  => []
   :butterfly => [tree(170, 190, 300), tree(300, 540, 190), tree(680, 580, 185)]

@@ -1,0 +1,47 @@
+// The panel beside the courtyard.
+import icons { Icon }
+import ../game
+import ../sounds
+import ./gauges { Conditions, Score }
+import ./picker { Picker }
+
+pub view Panel() {
+  <aside class="panel">
+    <hgroup class="place">
+      <h2>{game.place.title} " " <small>{game.place.hour}</small></h2>
+      <p>{game.place.advice()}</p>
+    </hgroup>
+    <Score tally={game.tally}/>
+    <Conditions/>
+    <Actions/>
+    <Picker/>
+    <Tools/>
+  </aside>
+}
+
+view Actions() {
+  <div class="actions">
+    <button
+      class="primary shutter"
+      aria-keyshortcuts="p"
+      disabled={game.is_watching}
+      on.click={game.take_photo()}
+    >
+      <Icon name={icons.camera}/>"Take the photograph"<kbd aria-hidden="true">"P"</kbd>
+    </button>
+    <button on.click={game.start_over()}><Icon name={icons.rotate_ccw}/>"Start over"</button>
+    <button on.click={game.watch_gardener()}><Icon name={icons.eye}/>"Show me"</button>
+  </div>
+}
+
+view Tools() {
+  <footer class="tools">
+    <button class="ghost" on.click={game.show(:album)}><Icon name={icons.images}/>"Album"</button>
+    <button class="ghost" aria-pressed={sounds.is_on} on.click={sounds.toggle()}>
+      <Icon name={if sounds.is_on { icons.volume_2 } else { icons.volume_x }}/>"Sound"
+    </button>
+    <button class="ghost" on.click={game.show(:help)}>
+      <Icon name={icons.circle_help}/>"Help"
+    </button>
+  </footer>
+}
