@@ -165,8 +165,30 @@ h1, h2, h3 { font-family: var(--font-heading); font-weight: 600; color: var(--in
   .masthead { align-items: center }
   .masthead h1 { font-size: 1.2rem }
   .panel { overflow: visible }
-  .place { padding-top: 0; border: 0 }
   .place p { min-height: 2lh }
+}
+
+/* On a phone, either way up, the shutter comes first so that it's in reach without scrolling. */
+@media (max-aspect-ratio: 1 / 1), (max-height: 520px) {
+  .panel { gap: 12px }
+  .actions { order: -2 }
+  .score { order: -1 }
+  .total strong { font-size: 1.8rem }
+}
+
+@media (max-height: 520px) {
+  :root { --margin: 8px; --panel-width: 256px }
+  .masthead h1 { font-size: 1.15rem }
+}
+
+/* A laptop's window is often a little too short for the panel at its full size. */
+@media (min-aspect-ratio: 1 / 1) and (max-height: 740px) {
+  .game { gap: 4px 16px }
+  .panel { gap: 10px }
+  .place { padding-top: 6px }
+  .place p { min-height: 2lh }
+  .shutter { min-height: 40px }
+  .picker .sketch { max-width: 36px }
 }
 
 dialog { background: var(--paper); color: var(--ink) }
@@ -223,7 +245,18 @@ dialog.developed > * { margin: 0 }
 .missed { --swatch: white }
 
 @media (max-aspect-ratio: 1 / 1) {
-  dialog.developed { grid-template-columns: minmax(0, 1fr); gap: 18px; padding: 18px }
+  dialog.developed { grid-template-columns: minmax(0, 1fr); gap: 18px; width: 100%; padding: 18px }
+}
+
+@media (max-height: 520px) {
+  dialog.developed { grid-template-columns: minmax(0, 98dvh) 280px; gap: 20px; padding: 14px 20px }
+}
+
+@media (max-aspect-ratio: 1 / 1), (max-height: 520px) {
+  .result { gap: 6px }
+  .result .stars, .reckoning .final dd { font-size: 1.5rem }
+  .result h2 { font-size: 1.2rem }
+  .reckoning { gap: 0 }
 }
 
 dialog.album { width: min(1160px, 100vw - 24px); max-width: none; padding: 24px 28px 32px }

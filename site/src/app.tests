@@ -86,3 +86,23 @@ test "the sound can be turned off, and stays off" {
   tab.press("m")
   expect tab.attribute("Sound", "aria-pressed") == "true"
 }
+
+test "the courtyard and the shutter are both in view, in a window of any shape" {
+  tab = open_game()
+  (width, height) = each((360, 640), (844, 390), (820, 1100), (1366, 650), (1920, 1080))
+  tab.resize(width, height)
+  expect not tab.overflows_horizontally(css("html"))
+  for target in [player.canvas(), "Take the photograph"] {
+    box = tab.bounding_box(target)
+    expect box.y >= 0.0 and box.y + box.height <= F64(height)
+  }
+
+  // The pointer still lands where it points.
+  dab(tab, 715.0, 360.0)
+  expect figures_in(tab, ".sum")[0] > 60
+}
+
+test "clicking and typing at random breaks nothing" {
+  set_time_limit(120s)
+  open_game().run_random_steps(40)
+}

@@ -54,7 +54,12 @@ pub fn start_over() {
   sounds.wake()
 }
 
-pub fn watch_gardener() {
+pub fn ask_gardener() {
+  keep_painting()
+  restart_gardener()
+}
+
+fn restart_gardener() {
   @round = Round(@place.courtyard())
   @gardener = Gardener(@round.courtyard.design.strokes)
 }
@@ -112,7 +117,7 @@ pub fn advance(elapsed_ms: F64) {
 fn tick() {
   if edit @gardener is some(gardener) {
     @round.step(gardener.next_hand(@round))
-    if gardener.ticks_rested > admiring_ticks { watch_gardener() }
+    if gardener.ticks_rested > admiring_ticks { restart_gardener() }
   } else {
     tick_for_player()
   }

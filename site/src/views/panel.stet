@@ -30,7 +30,7 @@ view Actions() {
       <Icon name={icons.camera}/>"Take the photograph"<kbd aria-hidden="true">"P"</kbd>
     </button>
     <button on.click={game.start_over()}><Icon name={icons.rotate_ccw}/>"Start over"</button>
-    <button on.click={game.watch_gardener()}><Icon name={icons.eye}/>"Show me"</button>
+    <button on.click={game.ask_gardener()}><Icon name={icons.eye}/>"Show me"</button>
   </div>
 }
 
