@@ -21,6 +21,10 @@ const carrying_speed = 950.0
 // A pressed brush waits until it's this near the hand, so that it leaves no trail on its way there.
 const landing_reach = 34.0
 
+// It never gets that near a hand that's moving fast, so it also lands once it's keeping pace.
+const chasing_reach = 90.0
+const chasing_speed = 400.0
+
 // The bristles of a brush that's less full than this run dry one by one.
 pub const running_low = 0.18
 
@@ -36,6 +40,7 @@ pub type Brush {
   pub readonly velocity: Vector = Vector {},
   pub readonly is_down: Bool = false,
   pub readonly bristles: List<Bristle>,
+  last_gap: F64 = 0.0,
 }
 
 pub fn Brush.new(head: Vector) -> Brush {
@@ -66,11 +71,17 @@ pub fn Brush.follow(edit self, hand: Hand) {
   claim if @is_down { hand.is_pressing }
 
   gap = grid.nearest_inside(hand.target) - @head
-  @is_down = hand.is_pressing and (@is_down or gap.length() < landing_reach)
+  @is_down = hand.is_pressing and (@is_down or @has_caught_up(gap.length()))
+  @last_gap = gap.length()
   limit = if @is_down { F64(top_speed) } else { carrying_speed }
   @velocity = @velocity.toward(gap * eagerness, grip).limited_to(limit)
   @head = grid.nearest_inside(@head + @velocity * tick)
   @trail_bristles()
+}
+
+fn Brush.has_caught_up(self, gap: F64) -> Bool {
+  is_keeping_pace = @velocity.length() > chasing_speed and gap >= @last_gap
+  gap < if is_keeping_pace { chasing_reach } else { landing_reach }
 }
 
 // On the ground, a tip stays where it is until its bristle is taut, so it cuts inside a turn. In

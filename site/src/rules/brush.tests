@@ -60,3 +60,16 @@ test "the head stays in the courtyard, and never jumps" (moves: List<(i16, i16, 
     }
   }
 }
+
+test "a brush lands behind a finger that comes down already moving fast" {
+  var brush = Brush(at(100.0, 300.0))
+  for step in 0..45 { hold(edit brush, at(200.0 + F64(step) * 10.0, 300.0), 1) }
+  expect brush.is_down
+}
+
+test "a tap near the brush leaves no trail from where it was" {
+  goal = at(100.0 + each(40.0, 72.0, 85.0, 300.0), 300.0)
+  var brush = Brush(at(100.0, 300.0))
+  while not brush.is_down { hold(edit brush, goal, 1) }
+  expect brush.head.distance_to(goal) < 34.0
+}
