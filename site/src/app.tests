@@ -106,3 +106,21 @@ test "clicking and typing at random breaks nothing" {
   set_time_limit(120s)
   open_game().run_random_steps(40)
 }
+
+// How full a bar is drawn, from 0 to 1.
+fn level_of(tab: test_tabs.BrowserTab, gauge: Str) -> F64 {
+  tab.bounding_box(css("{gauge} .level")).width / tab.bounding_box(css("{gauge} .bar")).width
+}
+
+test "the bars and the stars agree with the figures" {
+  set_time_limit(120s)
+  tab = open_game()
+  player.paint_circle(tab, degrees: 180)
+  score = figures_in(tab, ".total")[0]
+  expect 1110 <= score < 1850 and tab.count(css(".score .earned")) == 1
+  expect level_of(tab, ".score").is_near(F64(score) / 3699.0, 0.005)
+  expect level_of(tab, ".water").is_near(F64(figures_in(tab, ".water dd")[0]) / 400.0, 0.005)
+  expect level_of(tab, ".sun").is_near(0.8, 0.005)
+  tab.press("p")
+  expect tab.count(css("dialog .earned")) == 1
+}

@@ -71,3 +71,14 @@ test "the last courtyard has no next one" {
   tab.click("Take the photograph")
   expect tab.texts(css(".choices button")) == ["Try again", "Keep painting", "Save the picture"]
 }
+
+test "the cloud crosses its courtyard, and the print has it where it was" {
+  set_time_limit(120s)
+  tab = open_game()
+  tab.click("Umbrella")
+  expect player.redness_at(tab, 60.0, 300.0) < 175 and player.redness_at(tab, 600.0, 220.0) > 210
+  wait(25s)
+  expect player.redness_at(tab, 60.0, 300.0) > 210 and player.redness_at(tab, 600.0, 220.0) < 175
+  tab.press("p")
+  expect print_color(tab, 60.0, 300.0).r > 210 and print_color(tab, 600.0, 220.0).r < 175
+}

@@ -90,3 +90,31 @@ test "a photograph taken in mid-stroke leaves the brush lifted, and the keys wor
   wait(1s)
   expect tab.is_visible("386 ml") and tab.is_focused(canvas())
 }
+
+test "the stones don't dry while the tab is hidden" {
+  tab = open_game()
+  dab(tab, 800.0, 400.0)
+  tab.hide()
+  wait(5m)
+  tab.show()
+  put_brush_aside(tab)
+  expect looks_wet(tab, 800.0, 400.0)
+}
+
+test "a key that's let go after the focus has left doesn't stay down" {
+  tab = open_game()
+  move_to(tab, 500.0, 360.0)
+  wait(1s)
+  tab.key_down("space")
+  wait(200ms)
+  tab.focus("Sound")
+  wait(1s)
+  expect tab.is_visible("386 ml")
+}
+
+test "only the main button takes the brush" {
+  tab = test_tabs.open_tab("/")
+  move_to(tab, 800.0, 400.0)
+  tab.right_click(canvas())
+  expect tab.is_visible("Take the brush")
+}
