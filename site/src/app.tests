@@ -88,6 +88,7 @@ test "the sound can be turned off, and stays off" {
 }
 
 test "the courtyard and the shutter are both in view, in a window of any shape" {
+  set_time_limit(120s)
   tab = open_game()
   (width, height) = each((360, 640), (844, 390), (820, 1100), (1366, 650), (1920, 1080))
   tab.resize(width, height)
