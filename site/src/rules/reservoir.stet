@@ -11,6 +11,8 @@ pub type Reservoir { pub readonly water: Water }
 
 pub fn Reservoir.full() -> Reservoir { Reservoir { water: capacity } }
 
+pub fn Reservoir.fullness(self) -> F64 { F64(@water) / F64(capacity) }
+
 // This rounds up, so that only an empty brush shows nothing.
 pub fn Reservoir.milliliters(self) -> Int { @water.ceil_div(milliliter) }
 
@@ -20,6 +22,18 @@ pub fn Reservoir.soak_up(edit self, amount: Water) {
   @water += min(amount, capacity - @water)
 }
 
+// What one cell gets from a brush that holds `held`. Each touch in turn takes a share, or else all
+// that the touches before it have left.
+pub spec fn portion(cell: Int, touched: [Cell], share: Water, held: Water) -> Int {
+  claim 0 <= result
+  claim result == 0 or (held > 0 and touched.has(cell))
+
+  last = touched.last() else return 0
+  earlier = touched[..touched.size - 1]
+  left = max(0, held - share * earlier.size)
+  portion(cell, earlier, share, held) + if last == cell { min(share, left) } else { 0 }
+}
+
 // Gives `share` to each cell that's touched, for as long as the water lasts. A cell that's listed
 // twice gets two shares.
 pub fn Reservoir.give(edit self, edit paving: Paving, touched: [Cell], share: Water) {
@@ -27,6 +41,10 @@ pub fn Reservoir.give(edit self, edit paving: Paving, touched: [Cell], share: Wa
   claim paving.water.sum() - old paving.water.sum() == old @water - @water
   claim every cell in 0..cell_count {
     paving.water[cell] == old paving.water[cell] or touched.has(cell)
+  }
+
+  claim every cell in 0..cell_count {
+    paving.water[cell] == old paving.water[cell] + portion(cell, touched, share, old @water)
   }
 
   claim if old @water == 0 { paving.water == old paving.water }

@@ -5,7 +5,7 @@ import ./drying { Sun, dried, dryings_per_second }
 import ./grid { Cell, cell_count }
 import ./masonry
 import ./paving { Paving }
-import ./reservoir { Reservoir, capacity, seep }
+import ./reservoir { Reservoir, capacity, portion, seep }
 
 pub const ticks_per_drying = ticks_per_second / dryings_per_second
 
@@ -19,17 +19,25 @@ pub type Round {
   pub readonly reservoir: Reservoir = Reservoir.full(),
   pub readonly ticks: Int = 0,
 }
+  claim @ticks >= 0
+
+  // The stones are the courtyard's, and have the sun that it gave them at the latest drying.
+  claim @paving.stone_at == masonry.stone_at_each_cell(@courtyard.slabs)
+  claim @paving.sun == @courtyard.sun_after(seconds_in(@ticks - @ticks % ticks_per_drying))
 
 // The stones begin dry, and the brush stands in the bucket.
 pub fn Round.new(courtyard: Courtyard) -> Round {
   claim every water in result.paving.water { water == 0 }
+  claim identical(result.courtyard, courtyard) and result.ticks == 0
 
-  paving = Paving(masonry.stone_at_each_cell(courtyard.slabs), courtyard.sun_after(0.0))
+  paving = Paving(masonry.stone_at_each_cell(courtyard.slabs), courtyard.sun_after(seconds_in(0)))
   Round { courtyard, paving, brush: Brush(courtyard.bucket) }
 }
 
-pub fn Round.seconds(self) -> F64 { F64(@ticks) / F64(ticks_per_second) }
-pub fn Round.fullness(self) -> F64 { F64(@reservoir.water) / F64(capacity) }
+fn seconds_in(ticks: Int) -> F64 { F64(ticks) / F64(ticks_per_second) }
+
+pub fn Round.seconds(self) -> F64 { seconds_in(@ticks) }
+pub fn Round.fullness(self) -> F64 { @reservoir.fullness() }
 pub fn Round.is_dipping(self) -> Bool { @brush.head.distance_to(@courtyard.bucket) < bucket_radius }
 
 pub fn Round.sun_under_brush(self) -> Sun {
@@ -37,6 +45,14 @@ pub fn Round.sun_under_brush(self) -> Sun {
 }
 
 pub fn Round.step(edit self, hand: Hand) {
+  // Whatever the brush is doing, each cell gets its portion. At every fourth tick it then dries,
+  // once, by the sun that's on its own stone at that moment.
+  claim every cell in 0..cell_count {
+    wetted = old @paving.water[cell] + @poured_on(cell, old @reservoir)
+    sun = @courtyard.sun_on(@courtyard.slabs[@paving.stone_at[cell]], @seconds())
+    @paving.water[cell] == if @ticks % ticks_per_drying == 0 { dried(wetted, sun) } else { wetted }
+  }
+
   // The stones gain no more than the brush loses, and the brush gains only in the bucket.
   claim @paving.water.sum() - old @paving.water.sum()
     <= max(0, old @reservoir.water - @reservoir.water)
@@ -54,25 +70,31 @@ pub fn Round.step(edit self, hand: Hand) {
     }
   }
 
-  claim @ticks == old @ticks + 1
+  claim @ticks == old @ticks + 1 and identical(@courtyard, old @courtyard)
 
-  @ticks += 1
   @brush.follow(hand)
   if @is_dipping() {
     @reservoir.soak_up(soaked_per_tick)
   } else {
-    @reservoir.give(edit @paving, @touched_cells(), seep(@brush.speed()))
+    @reservoir.give(edit @paving, @touched_cells(@reservoir), seep(@brush.speed()))
   }
 
+  @ticks += 1
   if @ticks % ticks_per_drying == 0 {
-    @paving.set_sun(@courtyard.sun_after(@seconds()))
+    @paving.set_sun(@courtyard.sun_after(seconds_in(@ticks)))
     @paving.dry()
   }
 }
 
 // Bristles that brush past the bucket can't wet the stones under it.
-fn Round.touched_cells(self) -> List<Cell> {
-  @brush.touches(@fullness()).filter(cell => {
+fn Round.touched_cells(self, reservoir: Reservoir) -> List<Cell> {
+  @brush.touches(reservoir.fullness()).filter(cell => {
     grid.center_of(cell).distance_to(@courtyard.bucket) > bucket_radius
   })
+}
+
+// What a cell gets in the tick that brought the brush here, if the brush began it with `reservoir`.
+spec fn Round.poured_on(self, cell: Cell, reservoir: Reservoir) -> Int {
+  if @is_dipping() { return 0 }
+  portion(cell, @touched_cells(reservoir), seep(@brush.speed()), reservoir.water)
 }

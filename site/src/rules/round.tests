@@ -80,3 +80,16 @@ test "a cloud changes the sun on the stones as it passes" {
   hold(edit round, at(0.0, 0.0), 30 * ticks_per_second)
   expect (round.paving.sun_at(90 * 240), round.paving.sun_at(90 * 240 + 200)) == (100, 15)
 }
+
+test "a mark dries at its own pace, whether the brush is resting, painting or in the bucket" {
+  var round = under(Light { strength: 100 })
+  round.paving.wet(0, 100_000)
+  (target, is_pressing) =
+    each((at(500.0, 300.0), false), (at(500.0, 300.0), true), (round.courtyard.bucket, true))
+
+  // It lasts for ln(2) * 19,000 / 112 dryings, which is 7.8 seconds.
+  hold(edit round, target, 465, is_pressing: is_pressing)
+  expect round.paving.water[0] > 0
+  hold(edit round, target, 12, is_pressing: is_pressing)
+  expect round.paving.water[0] == 0
+}
