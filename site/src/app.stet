@@ -1,12 +1,21 @@
 // The page: the courtyard, and a panel beside it.
 import ./commands
 import ./game
+import ./rules/paving { Paving }
+import ./rules/reservoir { Reservoir }
+import ./rules/round { Round }
 import ./views/album { AlbumDialog }
 import ./views/help { HelpDialog }
 import ./views/panel { Panel }
 import ./views/print { PrintDialog }
 import ./views/prompt { Prompt }
 import ./views/stage { Stage }
+
+// Water moves only in a round's step, so that step's claims cover all that the page can do to it.
+claim never uses Paving.wet except [Round.step]
+claim never uses Paving.dry except [Round.step]
+claim never uses Reservoir.give except [Round.step]
+claim never uses Reservoir.soak_up except [Round.step]
 
 view Page() {
   <main class="game light" on.keydown={commands.hear(event)}>

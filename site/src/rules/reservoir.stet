@@ -47,6 +47,9 @@ pub fn Reservoir.give(edit self, edit paving: Paving, touched: [Cell], share: Wa
     paving.water[cell] == old paving.water[cell] + portion(cell, touched, share, old @water)
   }
 
+  claim range_list(0, cell_count).sum(cell => portion(cell, touched, share, old @water))
+    == old @water - @water
+
   claim if old @water == 0 { paving.water == old paving.water }
   claim paving.sun == old paving.sun and paving.stone_at == old paving.stone_at
 

@@ -25,10 +25,18 @@ pub type Round {
   claim @paving.stone_at == masonry.stone_at_each_cell(@courtyard.slabs)
   claim @paving.sun == @courtyard.sun_after(seconds_in(@ticks - @ticks % ticks_per_drying))
 
+  // The stones gain no more than the brush loses, and the brush gains only in the bucket.
+  claim every method {
+    @paving.water.sum() - old @paving.water.sum() <= max(0, old @reservoir.water - @reservoir.water)
+  }
+
+  claim every method { @reservoir.water <= old @reservoir.water or @is_dipping() }
+
 // The stones begin dry, and the brush stands in the bucket.
 pub fn Round.new(courtyard: Courtyard) -> Round {
   claim every water in result.paving.water { water == 0 }
   claim identical(result.courtyard, courtyard) and result.ticks == 0
+  claim result.reservoir.water == capacity
 
   paving = Paving(masonry.stone_at_each_cell(courtyard.slabs), courtyard.sun_after(seconds_in(0)))
   Round { courtyard, paving, brush: Brush(courtyard.bucket) }
@@ -53,10 +61,26 @@ pub fn Round.step(edit self, hand: Hand) {
     @paving.water[cell] == if @ticks % ticks_per_drying == 0 { dried(wetted, sun) } else { wetted }
   }
 
-  // The stones gain no more than the brush loses, and the brush gains only in the bucket.
-  claim @paving.water.sum() - old @paving.water.sum()
-    <= max(0, old @reservoir.water - @reservoir.water)
-  claim @reservoir.water <= old @reservoir.water or @is_dipping()
+  // In the bucket the brush fills. Anywhere else, it loses exactly what the cells get.
+  claim @reservoir.water
+    == if @is_dipping() {
+      min(capacity, old @reservoir.water + soaked_per_tick)
+    } else {
+      old @reservoir.water - range_list(0, cell_count).sum(cell => @poured_on(cell, old @reservoir))
+    }
+
+  // A cell gains water only if a bristle touches it, and never if it's under the bucket.
+  claim every cell in 0..cell_count {
+    if @paving.water[cell] > old @paving.water[cell] {
+      @brush.touches(old @fullness()).has(cell)
+        and grid.center_of(cell).distance_to(@courtyard.bucket) > bucket_radius
+    }
+  }
+
+  // Between dryings, no water goes missing.
+  claim if @ticks % ticks_per_drying != 0 and not @is_dipping() {
+    @paving.water.sum() + @reservoir.water == old @paving.water.sum() + old @reservoir.water
+  }
 
   // If the brush is empty or lifted, each cell does nothing but dry, by its own stone's sun.
   claim if old @reservoir.water == 0 or not hand.is_pressing {

@@ -93,3 +93,14 @@ test "a mark dries at its own pace, whether the brush is resting, painting or in
   hold(edit round, target, 12, is_pressing: is_pressing)
   expect round.paving.water[0] == 0
 }
+
+test "late in a round, the brush has lost nothing, and a dab moves just what it should" {
+  var round = under(Light { strength: 100 })
+  hold(edit round, at(500.0, 300.0), 120 * ticks_per_second)
+  expect round.reservoir.water == capacity
+
+  // There's no drying in these three ticks, each of which has 540 touches of 2,300 nanoliters.
+  hold(edit round, at(500.0, 300.0), 3, is_pressing: true)
+  expect round.paving.water.sum() == 3_726_000
+  expect round.reservoir.water == 400_000_000 - 3_726_000
+}
