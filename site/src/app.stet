@@ -1,9 +1,11 @@
 // The page: the courtyard, and a panel beside it.
 import ./commands
 import ./game
+import ./keepsakes
 import ./rules/paving { Paving }
 import ./rules/reservoir { Reservoir }
 import ./rules/round { Round }
+import ./sounds
 import ./views/album { AlbumDialog }
 import ./views/help { HelpDialog }
 import ./views/panel { Panel }
@@ -16,6 +18,9 @@ claim never uses Paving.wet except [Round.step]
 claim never uses Paving.dry except [Round.step]
 claim never uses Reservoir.give except [Round.step]
 claim never uses Reservoir.soak_up except [Round.step]
+
+// Only these write to the browser's storage, so no handler can go round the album's rules.
+claim never uses Storage.set except [keepsakes.offer, sounds.toggle]
 
 view Page() {
   <main class="game light" on.keydown={commands.hear(event)}>

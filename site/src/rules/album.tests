@@ -5,7 +5,7 @@ import ./photo { Photo }
 // A photograph of the circle in which just its first so many cells are wet.
 fn shot_scoring(score: Int, ticks: Int = 0) -> Shot {
   var paving = Paving(List.filled(cell_count, 0), [50]), left = score
-  for cell, is_covered in Place.circle.courtyard().design.covers {
+  for cell, is_covered in Place.circle.design().covers {
     if is_covered and left > 0 {
       paving.wet(cell, 1 + cell)
       left -= 1
@@ -16,19 +16,40 @@ fn shot_scoring(score: Int, ticks: Int = 0) -> Shot {
 }
 
 test "only a better photograph replaces the one in the album" {
-  design = Place.circle.courtyard().design
   var album = Album(), kept = List<Bool>()
   for number, score in [0, 20, 10, 20, 21] {
-    kept.push(album.offer(:circle, design, shot_scoring(score, ticks: number)))
+    kept.push(album.offer(:circle, shot_scoring(score, ticks: number)))
   }
 
   expect kept == [false, true, false, false, true]
   expect album.best.size == 1 and album.best.get(:circle)?.ticks == 4
 }
 
+// A photograph in which just the top left corner is wet, which is outside every design.
+fn shot_spilling(spills: Int) -> Shot {
+  var paving = Paving(List.filled(cell_count, 0), [50])
+  for cell in 0..spills { paving.wet(cell, 1) }
+  Shot { photo: Photo.of(paving), ticks: 0 }
+}
+
+test "a photograph is judged by the design of the page that it's offered for" {
+  var album = Album()
+  whole_circle = shot_scoring(Place.circle.design().size())
+
+  // Of the other designs, only the boat covers more than half of the circle.
+  expect Place.all.filter(place => album.offer(place, whole_circle)) == [:circle, :boat]
+  expect album.tallies().values().map(tally => tally.score()) == [3699, 7]
+}
+
+test "a score of nothing or less isn't kept, even in place of a worse one" {
+  var album = Album { best: Map.of([Place.circle], place => (place, shot_spilling(10))) }
+  expect [5, 0].map(spills => album.offer(:circle, shot_spilling(spills))) == [false, false]
+  expect album.offer(:circle, shot_scoring(1))
+}
+
 test "an album reads back as it was saved, unless a photograph has the wrong size" {
   var album = Album()
-  _ = album.offer(:circle, Place.circle.courtyard().design, shot_scoring(500))
+  _ = album.offer(:circle, shot_scoring(500))
   expect json.try_decode<Album>(json.encode(album)) == album
   too_small = `{"best":[["circle",{"photo":{"darkness":"AAAA"},"ticks":0}]]}`
   expect json.try_decode<Album>(too_small) is none

@@ -35,9 +35,13 @@ pub table Place.advice(self) -> Str {
 pub fn Place.next(self) -> Place? { Place.all.get(Int(self) + 1) }
 
 pub fn Place.courtyard(self) -> Courtyard {
+  claim identical(result.design, @design())
+
   light = Light { strength: @sun, shadows: @shadows(), has_cloud: self == :umbrella }
-  Courtyard(masonry.lay(Int(self)), light, @bucket, Design(@strokes()))
+  Courtyard(masonry.lay(Int(self)), light, @bucket, @design())
 }
+
+pub fn Place.design(self) -> Design { Design(@strokes()) }
 
 pub table Place.strokes(self) -> List<Stroke> {
   :circle    => figures.circle()

@@ -11,7 +11,7 @@ import ./stars { Stars }
 
 pub view PrintDialog(place: Place, shot: Shot, is_best: Bool) {
   var is_marked = false
-  live tally = shot.photo.tally(place.courtyard().design)
+  live tally = shot.photo.tally(place.design())
 
   <dialog.Dialog
     class="developed light"
