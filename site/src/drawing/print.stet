@@ -4,6 +4,7 @@ import ../rules/courtyard { Courtyard }
 import ../rules/design { Design }
 import ../rules/grid { cell_count, columns, rows }
 import ../rules/photo { Photo, Shot }
+import ../rules/places { Place }
 import ./pen { Pen, new_layer, pen_for }
 import ./scene { Scene }
 
@@ -40,19 +41,31 @@ const file_scale = 1.5
 const border = 28.0
 const caption_height = 84.0
 
+fn caption(place: Place, shot: Shot) -> Text {
+  tally = shot.photo.tally(place.design())
+  "{place.title}: {tally.score().with_commas()} of {tally.design_size.with_commas()}"
+}
+
 // The print on a white card, with a caption under it.
-pub fn mounted(courtyard: Courtyard, shot: Shot, caption: Str) -> HTMLCanvasElement {
+pub fn mounted(place: Place, shot: Shot) -> HTMLCanvasElement {
+  // A test can see that there's writing, but can't read it.
+  claim write(text: caption(place, shot)) called
+
   picture = new_layer(file_scale)
-  draw_print(picture, courtyard, shot, file_scale)
+  draw_print(picture, place.courtyard(), shot, file_scale)
   (width, height) = (grid.width + 2.0 * border, grid.height + border + caption_height)
   card = pen_for(document.create_element("canvas"), file_scale, width: width, height: height)
   card.fill_style = "#fffdf7"
   card.fill_rect(0, 0, width, height)
   card.draw_image(picture.canvas, border, border, grid.width, grid.height)
+  write(card, caption(place, shot), border, height - 34.0)
+  card.text_align = :right
+  write(card, "Before the Courtyard Dries", width - border, height - 34.0)
+  card.canvas
+}
+
+fn write(card: Pen, text: Str, x: F64, y: F64) {
   card.fill_style = "#22303f"
   card.font = "italic 26px Palatino, Georgia, serif"
-  card.fill_text(caption, border, height - 34.0)
-  card.text_align = :right
-  card.fill_text("Before the Courtyard Dries", width - border, height - 34.0)
-  card.canvas
+  card.fill_text(text, x, y)
 }

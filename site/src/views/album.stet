@@ -45,7 +45,7 @@ view Leaf(place: Place) {
       <button
         class="ghost icon small"
         aria-label="Save {place.title}"
-        on.click={print.save(place, shot, tally)}
+        on.click={print.save(place, shot)}
       >
         <Icon name={icons.download}/>
       </button>

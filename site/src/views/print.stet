@@ -34,7 +34,7 @@ pub view PrintDialog(place: Place, shot: Shot, is_best: Bool) {
         <input type="checkbox" role="switch" checked={edit @is_marked}/>
         "Show how it was scored"
       </label>
-      <Choices place={place} has_star={@tally.stars() > 0} on.save={save(place, shot, @tally)}/>
+      <Choices place={place} has_star={@tally.stars() > 0} on.save={save(place, shot)}/>
     </div>
   </dialog.Dialog>
 }
@@ -101,11 +101,10 @@ fn next_star(tally: Tally) -> Text {
   "The next star is at {tally.score_for(percent).with_commas()}."
 }
 
-pub action save(place: Place, shot: Shot, tally: Tally) {
+pub action save(place: Place, shot: Shot) {
   skip if running for place
 
-  caption = "{place.title}: {tally.score().with_commas()} of {tally.design_size.with_commas()}"
-  picture = await mounted(place.courtyard(), shot, caption).blob("image/png")
-    else panic("the browser couldn't make a picture")
+  picture =
+    await mounted(place, shot).blob("image/png") else panic("the browser couldn't make a picture")
   Files.download(File([picture], "courtyard-{place.name}.png", type: "image/png"))
 }
