@@ -14,8 +14,10 @@ pub fn read_png(file: [u8]) -> Picture {
   header = contents_of(file, "IHDR")
   if header[8..] != [8, 6, 0, 0, 0] { panic("this isn't plain 8-bit color with alpha") }
   (width, height) = (number_at(header, 0), number_at(header, 4))
-  rows = gzip.decompress(contents_of(file, "IDAT"), format: :zlib)
-    catch e { panic("the picture is damaged: {e}") }
+  rows = gzip.decompress(contents_of(file, "IDAT"), format: :zlib) catch e {
+    panic("the picture is damaged: {e}")
+  }
+
   Picture { width, height, pixels: unfiltered(rows, width * 4) }
 }
 

@@ -16,6 +16,10 @@ pub fn darkness_of(water: Water) -> u8 {
   if water == 0 { 0 } else { u8(255 - 254 * half_dark / (water + half_dark)) }
 }
 
+pub proof fn wetter_is_never_lighter(light: Water, heavy: Water) {
+  claim if light <= heavy { darkness_of(light) <= darkness_of(heavy) }
+}
+
 pub type Photo { pub readonly darkness: List<u8> }
   claim @darkness.size == cell_count
 
@@ -23,6 +27,7 @@ pub Photo is Json
 
 pub fn Photo.of(paving: Paving) -> Photo {
   claim every cell in 0..cell_count { (result.darkness[cell] > 0) == (paving.water[cell] > 0) }
+  claim every cell in 0..cell_count { result.darkness[cell] == darkness_of(paving.water[cell]) }
 
   Photo { darkness: paving.water.map(darkness_of) }
 }

@@ -35,7 +35,8 @@ pub table Place.advice(self) -> Str {
 pub fn Place.next(self) -> Place? { Place.all.get(Int(self) + 1) }
 
 pub fn Place.courtyard(self) -> Courtyard {
-  claim identical(result.design, @design())
+  claim identical(result.design, @design()) and identical(result.bucket, @bucket)
+  claim result.light.strength == @sun
 
   light = Light { strength: @sun, shadows: @shadows(), has_cloud: self == :umbrella }
   Courtyard(masonry.lay(Int(self)), light, @bucket, @design())

@@ -14,7 +14,11 @@ pub fn Reservoir.full() -> Reservoir { Reservoir { water: capacity } }
 pub fn Reservoir.fullness(self) -> F64 { F64(@water) / F64(capacity) }
 
 // This rounds up, so that only an empty brush shows nothing.
-pub fn Reservoir.milliliters(self) -> Int { @water.ceil_div(milliliter) }
+pub fn Reservoir.milliliters(self) -> Int {
+  claim (result - 1) * milliliter < @water <= result * milliliter
+
+  @water.ceil_div(milliliter)
+}
 
 pub fn Reservoir.soak_up(edit self, amount: Water) {
   claim @water == min(capacity, old @water + amount)

@@ -72,8 +72,7 @@ pub fn Round.step(edit self, hand: Hand) {
   // A cell gains water only if a bristle touches it, and never if it's under the bucket.
   claim every cell in 0..cell_count {
     if @paving.water[cell] > old @paving.water[cell] {
-      @brush.touches(old @fullness()).has(cell)
-        and grid.center_of(cell).distance_to(@courtyard.bucket) > bucket_radius
+      @brush.touches(old @fullness()).has(cell) and @is_clear_of_bucket(cell)
     }
   }
 
@@ -94,13 +93,14 @@ pub fn Round.step(edit self, hand: Hand) {
     }
   }
 
+  claim identical(@brush, after_following(old @brush, hand))
   claim @ticks == old @ticks + 1 and identical(@courtyard, old @courtyard)
 
   @brush.follow(hand)
   if @is_dipping() {
     @reservoir.soak_up(soaked_per_tick)
   } else {
-    @reservoir.give(edit @paving, @touched_cells(@reservoir), seep(@brush.speed()))
+    @reservoir.give(edit @paving, @touched_cells(), seep(@brush.speed()))
   }
 
   @ticks += 1
@@ -111,8 +111,8 @@ pub fn Round.step(edit self, hand: Hand) {
 }
 
 // Bristles that brush past the bucket can't wet the stones under it.
-fn Round.touched_cells(self, reservoir: Reservoir) -> List<Cell> {
-  @brush.touches(reservoir.fullness()).filter(cell => {
+fn Round.touched_cells(self) -> List<Cell> {
+  @brush.touches(@fullness()).filter(cell => {
     grid.center_of(cell).distance_to(@courtyard.bucket) > bucket_radius
   })
 }
@@ -120,5 +120,16 @@ fn Round.touched_cells(self, reservoir: Reservoir) -> List<Cell> {
 // What a cell gets in the tick that brought the brush here, if the brush began it with `reservoir`.
 spec fn Round.poured_on(self, cell: Cell, reservoir: Reservoir) -> Int {
   if @is_dipping() { return 0 }
-  portion(cell, @touched_cells(reservoir), seep(@brush.speed()), reservoir.water)
+  touched = @brush.touches(reservoir.fullness()).filter(other => @is_clear_of_bucket(other))
+  portion(cell, touched, seep(@brush.speed()), reservoir.water)
+}
+
+spec fn Round.is_clear_of_bucket(self, cell: Cell) -> Bool {
+  grid.center_of(cell).distance_to(@courtyard.bucket) > bucket_radius
+}
+
+spec fn after_following(brush: Brush, hand: Hand) -> Brush {
+  var moved = brush
+  moved.follow(hand)
+  moved
 }
