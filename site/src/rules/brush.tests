@@ -73,3 +73,31 @@ test "a tap near the brush leaves no trail from where it was" {
   while not brush.is_down { hold(edit brush, goal, 1) }
   expect brush.head.distance_to(goal) < 34.0
 }
+
+test "the brush touches the ground from its head to the tips of its trailing bristles" {
+  var brush = landed_at(at(100.0, 300.0))
+  hold(edit brush, at(400.0, 300.0), 90)
+  touched = brush.touches(1.0)
+  for x in 352..412 by 4 {
+    expect touched.any(cell => grid.cell_at(at(F64(x), 301.0)) == cell)
+  }
+
+  for bristle in brush.bristles {
+    expect touched.any(cell => grid.cell_at(bristle.tip) == cell)
+  }
+}
+
+test "bristles that hang over the edge touch nothing" {
+  (x, y) = each((0.0, 360.0), (959.0, 360.0), (480.0, 0.0), (480.0, 719.0))
+  expect 240 < landed_at(at(x, y)).touches(1.0).size < 320
+}
+
+// The head is 22 in radius when it's splayed, a bristle is up to 54 long, and a cell reaches 3 from
+// its center.
+test "the brush touches nothing that's out of its reach" (moves: List<(i16, i16, Bool)>) {
+  var brush = Brush(at(10.0, 10.0))
+  for (x, y, is_pressing) in [(i16(0), i16(0), true)] + moves {
+    hold(edit brush, at(F64(x), F64(y)), 25, is_pressing: is_pressing)
+    for cell in brush.touches(1.0) { expect grid.center_of(cell).distance_to(brush.head) < 79.0 }
+  }
+}

@@ -49,4 +49,5 @@ pub fn seconds_to_dry(water: Water, sun: Sun) -> Int {
 expect seconds_to_dry(100_000, 100) == 7
 expect seconds_to_dry(300_000, 100) == 15
 expect seconds_to_dry(100_000, 10) == 40
+expect seconds_to_dry(10_000_000, 100) == 52
 expect seconds_to_dry(0, 0) == 0

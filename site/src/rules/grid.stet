@@ -31,5 +31,7 @@ pub fn nearest_inside(point: Vector) -> Vector {
 expect cell_at(at(5.0, 9.0)) == 481
 expect cell_at(at(-0.5, 9.0)) is none
 expect cell_at(at(960.0, 9.0)) is none
+expect cell_at(at(5.0, -0.5)) is none
+expect cell_at(at(5.0, 720.0)) is none
 
 test "a cell's center is in that cell" (cell: Cell) { expect cell_at(center_of(cell)) == cell }

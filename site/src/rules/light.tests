@@ -23,3 +23,15 @@ test "the cloud reaches a stone, leaves it and comes round again" {
   sun_after = [0.0, 20.0, 40.0, 92.0].map(seconds => under_cloud(100, stone_at(460), seconds))
   expect sun_after == [100, 15, 100, 15]
 }
+
+test "a shadow's edge counts as much across a stone as down it" {
+  roof = Shadow.solid([at(0.0, 0.0), at(960.0, 0.0), at(960.0, 350.0), at(0.0, 350.0)])
+
+  // The stone runs from 340 to 380, so a quarter of it is in the shade.
+  expect Light { strength: 80, shadows: [roof] }.clear_sun_on(stone_at(400)) == 62
+}
+
+test "a tree's shade reaches as far as its radius" {
+  light = Light { strength: 100, shadows: [:leafy(at(0.0, 360.0), 400.0)] }
+  expect [360, 380, 400].map(x => light.clear_sun_on(stone_at(x))) == [18, 59, 100]
+}

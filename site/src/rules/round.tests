@@ -1,4 +1,5 @@
 import ./light { Light }
+import ./photo { Photo, Shot }
 import ./places { Place }
 import ./vector { Vector, at }
 
@@ -103,4 +104,43 @@ test "late in a round, the brush has lost nothing, and a dab moves just what it 
   hold(edit round, at(500.0, 300.0), 3, is_pressing: true)
   expect round.paving.water.sum() == 3_726_000
   expect round.reservoir.water == 400_000_000 - 3_726_000
+}
+
+test "the brush is in the bucket just when its head is inside the rim" {
+  place = each(Place.all)
+  var round = Round(place.courtyard())
+  for degrees in 0..360 by 15 {
+    for (distance, is_inside) in [(0.0, true), (45.5, true), (46.5, false)] {
+      round.brush = Brush(place.bucket + Vector.polar(F64(degrees).to_radians(), distance))
+      expect round.is_dipping() == is_inside
+    }
+  }
+
+  for x in 0..960 by 29 {
+    for y in 0..720 by 29 {
+      round.brush = Brush(at(F64(x + 2), F64(y)))
+      expect not round.is_dipping() or round.brush.head.distance_to(place.bucket) < 46.5
+    }
+  }
+}
+
+test "a round and its photograph tell the same time, and the brush is as full as its water" {
+  var round = under(Light { strength: 0 })
+  hold(edit round, at(500.0, 300.0), 90)
+  expect round.seconds() == 1.5 and round.fullness() == 1.0
+  expect Shot { photo: Photo.of(round.paving), ticks: round.ticks }.seconds() == 1.5
+  hold(edit round, at(500.0, 300.0), 100, is_pressing: true)
+  expect round.reservoir.water == 275_800_000 and round.fullness().is_near(0.6895, 1e-9)
+}
+
+test "the stone under the brush is the one under its head, wherever the bristles trail" {
+  var round = Round(Place.circle.courtyard())
+  hold(edit round, at(300.0, 360.0), 60)
+  for x in 300..500 {
+    hold(edit round, at(F64(x), 360.0), 1, is_pressing: true)
+    cell = grid.cell_at(round.brush.head) else panic("the brush is in the middle")
+    expect round.sun_under_brush() == round.paving.sun_at(cell)
+  }
+
+  expect round.sun_under_brush() == 80
 }
