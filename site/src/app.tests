@@ -1,5 +1,6 @@
 import test_tabs { css, wait }
 import ./player { dab, move_to, open_game, put_brush_aside, looks_wet, figures_in }
+import ./rules/places { Place }
 
 with test_tabs
 
@@ -124,4 +125,45 @@ test "the bars and the stars agree with the figures" {
   expect level_of(tab, ".sun").is_near(0.8, 0.005)
   tab.press("p")
   expect tab.count(css("dialog .earned")) == 1
+}
+
+test "time stands still behind the album and the help" {
+  tab = open_game()
+  dab(tab, 715.0, 360.0)
+  put_brush_aside(tab)
+  wet = figures_in(tab, ".sum")
+  tab.click(each("Album", "Help"))
+  wait(20s)
+  tab.click("Close")
+  expect wet[0] > 60 and figures_in(tab, ".sum") == wet
+  wait(20s)
+  expect figures_in(tab, ".sum")[0] < wet[0]
+}
+
+test "the game runs at the same pace on a slow screen as on a fast one" {
+  set_time_limit(120s)
+  tab = open_game()
+  move_to(tab, 500.0, 360.0)
+  wait(1.4s)
+  tab.set_frame_rate(each(10, 50, 125))
+  wait(200ms)
+  tab.pointer_down()
+  wait(1s)
+  tab.pointer_up()
+
+  // Sixty ticks take 74.5 ml, and a tick more or less makes a difference of 1.2.
+  expect 324 <= figures_in(tab, ".water dd")[0] <= 327
+}
+
+test "in every courtyard, the panel and the photograph count that courtyard's design" {
+  set_time_limit(120s)
+  tab = open_game()
+  for place in Place.all {
+    tab.click(place.title)
+    size = place.design().size()
+    expect figures_in(tab, ".total") == [0, size]
+    tab.click("Take the photograph")
+    expect figures_in(tab, ".missed dd") == [size]
+    tab.click("Keep painting")
+  }
 }

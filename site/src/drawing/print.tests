@@ -1,36 +1,9 @@
-import json
 import test_tabs { BrowserTab, TestColor, becomes_true }
 import ../picture { Picture, read_png }
 import ../player { dab, open_game }
-import ../rules/album { Album }
 import ../rules/grid { Cell }
-import ../rules/paving { Paving }
 import ../rules/vector { Vector, at }
-
-fn cells_below(limit: Int) -> List<Int> { List.filled_by(limit, cell => cell) }
-
-fn shot_of(wet: [Int], ticks: Int = 0) -> Shot {
-  var paving = Paving(List.filled(cell_count, 0), [50])
-  for cell in wet { paving.wet(cell, 100_000) }
-  Shot { photo: Photo.of(paving), ticks }
-}
-
-// The first so many cells of the design are wet, and so many cells of the top row.
-fn shot_with(place: Place, hits: Int, spills: Int, ticks: Int = 0) -> Shot {
-  covers = place.design().covers
-  in_design = cells_below(cell_count).filter(cell => covers[cell])
-  shot_of(in_design[..hits] + cells_below(spills), ticks: ticks)
-}
-
-// Opens an album that has just these photographs.
-fn open_album(pages: [(Place, Shot)]) -> BrowserTab {
-  var album = Album()
-  for (place, shot) in pages { expect album.offer(place, shot) }
-  tab = open_game()
-  tab.store(:local, "courtyard-album", json.encode(album))
-  tab.click("Album")
-  tab
-}
+import ../shots { cells_below, open_album, shot_of, shot_with }
 
 fn saved_by(tab: BrowserTab, button: Str) -> Picture {
   earlier = tab.downloads().size

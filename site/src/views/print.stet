@@ -41,7 +41,7 @@ pub view PrintDialog(place: Place, shot: Shot, is_best: Bool) {
 
 pub view Print(place: Place, shot: Shot, scale: F64, is_marked: Bool = false) {
   <canvas
-    key={(is_marked, shot.ticks)}
+    key={(is_marked, copy shot)}
     role="img"
     aria-label="{place.title}, painted in water and seen from the balcony"
     on.mount={

@@ -38,6 +38,19 @@ test "the print shows the water, and its marking shows hits, spills and what was
   expect print_color(tab, 285.0, 360.0) == TestColor { r: 255, g: 255, b: 255, a: 255 }
 }
 
+test "the marking is by the design of the courtyard that was painted" {
+  tab = open_game()
+  tab.click("Boat")
+
+  // The first is on the mast, and the second would be in the circle.
+  dab(tab, 470.0, 300.0)
+  dab(tab, 715.0, 300.0)
+  tab.click("Take the photograph")
+  tab.click("Show how it was scored")
+  expect print_color(tab, 470.0, 300.0) == TestColor { r: 31, g: 110, b: 160, a: 255 }
+  expect print_color(tab, 715.0, 300.0) == TestColor { r: 224, g: 70, b: 36, a: 255 }
+}
+
 test "a photograph of dry stones scores nothing, and one of spills scores less" {
   tab = open_game()
   tab.click("Take the photograph")

@@ -101,6 +101,20 @@ test "the stones don't dry while the tab is hidden" {
   expect looks_wet(tab, 800.0, 400.0)
 }
 
+test "a tab that comes back makes up for no more than a quarter of a second" {
+  tab = open_game()
+  tab.click("Show me")
+  wait(2s)
+  before = player.figures_in(tab, ".water dd")[0]
+  tab.hide()
+  wait(5m)
+  tab.show()
+  wait(200ms)
+
+  // The gardener uses 58 ml a second.
+  expect 0 < before - player.figures_in(tab, ".water dd")[0] < 30
+}
+
 test "a key that's let go after the focus has left doesn't stay down" {
   tab = open_game()
   move_to(tab, 500.0, 360.0)
