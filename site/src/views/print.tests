@@ -95,3 +95,14 @@ test "the cloud crosses its courtyard, and the print has it where it was" {
   tab.press("p")
   expect print_color(tab, 60.0, 300.0).r > 210 and print_color(tab, 600.0, 220.0).r < 175
 }
+
+test "a spill on a flowerpot shows in the print that it counts against" {
+  tab = open_game()
+  tab.click("Take the photograph")
+  dry = print_color(tab, 42.0, 42.0)
+  tab.click("Keep painting")
+  dab(tab, 42.0, 42.0)
+  tab.click("Take the photograph")
+  expect figures_in(tab, ".final dd")[0] < 0
+  expect print_color(tab, 42.0, 42.0).g < dry.g - 30
+}
