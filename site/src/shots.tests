@@ -2,7 +2,6 @@
 import json
 import test_tabs { BrowserTab }
 import ./player { open_game }
-import ./rules/album { Album }
 import ./rules/grid { cell_count }
 import ./rules/paving { Paving }
 import ./rules/photo { Photo, Shot }
@@ -23,11 +22,9 @@ pub fn shot_with(place: Place, hits: Int, spills: Int, ticks: Int = 0) -> Shot {
   shot_of(in_design[..hits] + cells_below(spills), ticks: ticks)
 }
 
-// Saves an album that has just these photographs, as another tab would.
+// Saves an album that has just these photographs, whatever they score, as another tab would.
 pub fn store_album(tab: BrowserTab, pages: [(Place, Shot)]) {
-  var album = Album()
-  for (place, shot) in pages { expect album.offer(place, shot) }
-  tab.store(:local, "courtyard-album", json.encode(album))
+  tab.store(:local, "courtyard-album", `{"best":` + json.encode<List<(Place, Shot)>>(pages) + "}")
 }
 
 pub fn open_album(pages: [(Place, Shot)]) -> BrowserTab {

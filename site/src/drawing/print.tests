@@ -1,9 +1,10 @@
 import test_tabs { BrowserTab, TestColor, becomes_true }
 import ../picture { Picture, read_png }
 import ../player { dab, open_game }
+import ../rules/courtyard { bucket_radius }
 import ../rules/grid { Cell }
 import ../rules/vector { Vector, at }
-import ../shots { cells_below, open_album, shot_of, shot_with }
+import ../shots { cells_below, open_album, shot_of, shot_with, store_album }
 
 fn saved_by(tab: BrowserTab, button: Str) -> Picture {
   earlier = tab.downloads().size
@@ -72,6 +73,29 @@ test "a saved picture is darker in each wet cell, and has no water elsewhere" wi
       [-241, -240, -239, -1, 1, 239, 240, 241].any(step => is_wet.get(cell + step) == true)
     if is_wet[cell] { expect darkening > 50 } else if not is_near_water { expect darkening == 0 }
   }
+}
+
+test "in every courtyard, water shows on each cell that the brush can wet" with test_tabs {
+  set_time_limit(180s)
+  place = each(Place.all)
+  can_be_wet = cells_below(cell_count).filter(cell => {
+    grid.center_of(cell).distance_to(place.bucket) > bucket_radius
+  })
+
+  tab = open_album([(place, shot_of(can_be_wet))])
+  wet = saved_by(tab, "Save {place.title}")
+  store_album(tab, [(place, shot_of([]))])
+  dry = saved_by(tab, "Save {place.title}")
+  hidden = can_be_wet.count(cell => {
+    middle = grid.center_of(cell)
+    contrast(color_over(wet, middle), color_over(dry, middle)) < 20
+  })
+
+  expect hidden == 0
+}
+
+fn contrast(one: TestColor, other: TestColor) -> Int {
+  (one.r - other.r).abs() + (one.g - other.g).abs() + (one.b - other.b).abs()
 }
 
 test "each page of the album saves its own courtyard, in the light that it had" with test_tabs {
