@@ -27,12 +27,13 @@ pub fn Scene.new(courtyard: Courtyard, scale: F64, has_chalk: Bool) -> Scene {
   }
 }
 
+// Every wet cell counts in the score, so the water goes over anything that could hide it.
 pub fn Scene.draw(self, pen: Pen, sight: Photo, seconds: F64) {
   show_layer(pen, @ground)
-  @water.draw(pen, sight)
   shade.draw_sun_on_stones(pen, @courtyard.slabs, @courtyard.sun_after(seconds))
   show_layer(pen, @shadows, opacity: 0.2)
   bucket.draw_bucket(pen, @courtyard.bucket)
   show_layer(pen, @plants)
+  @water.draw(pen, sight)
   if @courtyard.light.has_cloud { shade.draw_cloud(pen, seconds) }
 }

@@ -8,6 +8,7 @@ import ./pen { Pen, new_layer, show_layer }
 
 const pixels_per_cell = 4
 const width = columns * pixels_per_cell
+const height = rows * pixels_per_cell
 const grain_size = 64
 const grain = stone_grain()
 
@@ -15,7 +16,7 @@ pub type WaterLayer { layer: Pen, image: ImageData }
 
 pub fn WaterLayer.new() -> WaterLayer {
   layer = new_layer(F64(pixels_per_cell) / grid.cell_size)
-  WaterLayer { layer, image: layer.create_image_data(width, rows * pixels_per_cell) }
+  WaterLayer { layer, image: layer.create_image_data(width, height) }
 }
 
 pub fn WaterLayer.draw(self, pen: Pen, view: Photo) {
@@ -24,13 +25,15 @@ pub fn WaterLayer.draw(self, pen: Pen, view: Photo) {
   show_layer(pen, @layer)
 }
 
+// A cell at the courtyard's edge stands in for its missing neighbor, so its water reaches the edge.
 fn shade_pixels(edit pixels: [u8], darkness: [u8]) {
   pixels.fill(0)
-  for row in 0..rows - 1 {
-    for column in 0..columns - 1 {
-      cell = row * columns + column
-      (a, b) = (darkness[cell], darkness[cell + 1])
-      (c, d) = (darkness[cell + columns], darkness[cell + columns + 1])
+  for row in -1..rows {
+    (above, below) = (max(row, 0) * columns, min(row + 1, rows - 1) * columns)
+    for column in -1..columns {
+      (left, right) = (max(column, 0), min(column + 1, columns - 1))
+      (a, b) = (darkness[above + left], darkness[above + right])
+      (c, d) = (darkness[below + left], darkness[below + right])
       if (a | b | c | d) == 0 { continue }
       shade_square(edit pixels, column, row, Corners { a: F64(a), b: F64(b), c: F64(c), d: F64(d) })
     }
@@ -64,6 +67,7 @@ fn shade_square(edit pixels: [u8], column: Int, row: Int, darkness: Corners) {
     y = row * pixels_per_cell + pixels_per_cell / 2 + down
     for across in 0..pixels_per_cell {
       x = column * pixels_per_cell + pixels_per_cell / 2 + across
+      if not (0 <= x < width and 0 <= y < height) { continue }
       (u, v) = (pixel_center(across), pixel_center(down))
       roughness = F64(grain[y % grain_size * grain_size + x % grain_size]) / 255.0
       cover = ((reaches.blend(u, v) - 0.15 - 0.5 * roughness) * 4.0).clamp(0.0, 1.0)
