@@ -25,3 +25,11 @@ test "a lone trace of water shows, wherever it is, and the cells two away stay c
     if cell % 4 == 2 or cell / columns % 4 == 1 { expect opacity_of(pixels, cell) == 0 }
   }
 }
+
+test "a lone trace of water shows where the stone's grain is at its roughest" {
+  cell = 81 * columns + 88
+  var darkness = List.filled(cell_count, u8(0)), pixels = List.filled(cell_count * 16 * 4, u8(0))
+  darkness[cell] = 1
+  shade_pixels(edit pixels, darkness)
+  expect opacity_of(pixels, cell) >= 20
+}
