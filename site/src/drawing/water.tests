@@ -13,16 +13,20 @@ fn opacity_of(pixels: [u8], cell: Cell) -> u8 {
   most
 }
 
-test "a lone trace of water shows, wherever it is, and the cells two away stay clear" {
-  lone = List.filled_by(
-    cell_count,
-    cell => u8(if cell % 4 == 0 and cell / columns % 4 == 3 { 1 } else { 0 }),
-  )
+test "a lone mark shows, however faint and wherever it is, and the cells two away stay clear" {
+  // Between them, these sixteen lattices have every cell.
+  (column, row) = (each(0..4), each(0..4))
+  darkness = each<u8>(1, 255)
+  lone = List.filled_by(cell_count, cell => {
+    if cell % 4 == column and cell / columns % 4 == row { darkness } else { 0 }
+  })
+
   var pixels = List.filled(cell_count * 16 * 4, u8(255))
   shade_pixels(edit pixels, lone)
   for cell in 0..cell_count {
+    is_two_away = cell % 4 == (column + 2) % 4 or cell / columns % 4 == (row + 2) % 4
     if lone[cell] > 0 { expect opacity_of(pixels, cell) >= 20 }
-    if cell % 4 == 2 or cell / columns % 4 == 1 { expect opacity_of(pixels, cell) == 0 }
+    if is_two_away { expect opacity_of(pixels, cell) == 0 }
   }
 }
 
