@@ -49,6 +49,13 @@ fn Corners.blend(self, across: F64, down: F64) -> F64 {
   above + (below - above) * down
 }
 
+// The pixels in a square's corners are in the middles of its cells. The grain never hides those.
+fn Corners.is_wet_middle(self, across: Int, down: Int) -> Bool {
+  last = pixels_per_cell - 1
+  (left, right) = if down == 0 { (@a, @b) } else if down == last { (@c, @d) } else { return false }
+  (across == 0 and left > 0.0) or (across == last and right > 0.0)
+}
+
 // How far a cell's water reaches toward a dry neighbor. A wetter cell's reaches further.
 fn reach(darkness: F64) -> F64 {
   if darkness == 0.0 { 0.0 } else { 0.75 + darkness / 300.0 }
@@ -70,7 +77,8 @@ fn shade_square(edit pixels: [u8], column: Int, row: Int, darkness: Corners) {
       if not (0 <= x < width and 0 <= y < height) { continue }
       (u, v) = (pixel_center(across), pixel_center(down))
       roughness = F64(grain[y % grain_size * grain_size + x % grain_size]) / 255.0
-      cover = ((reaches.blend(u, v) - 0.15 - 0.5 * roughness) * 4.0).clamp(0.0, 1.0)
+      ragged = ((reaches.blend(u, v) - 0.15 - 0.5 * roughness) * 4.0).clamp(0.0, 1.0)
+      cover = if darkness.is_wet_middle(across, down) { 1.0 } else { ragged }
       shade_pixel(edit pixels, (y * width + x) * 4, cover, darkness.blend(u, v) / 255.0, roughness)
     }
   }
