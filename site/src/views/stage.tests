@@ -132,3 +132,17 @@ test "only the main button takes the brush" {
   tab.right_click(canvas())
   expect tab.is_visible("Take the brush")
 }
+
+test "a finger that lands just as another lifts begins a new stroke" {
+  tab = open_game()
+  scale = pixels_per_unit(tab)
+  tab.finger_down(canvas(), 285.0 * scale, 360.0 * scale)
+  wait(1s)
+  tab.finger_up()
+  tab.finger_down(canvas(), 715.0 * scale, 360.0 * scale, finger: 2)
+  wait(1.4s)
+  tab.finger_up(finger: 2)
+  put_brush_aside(tab)
+  expect looks_wet(tab, 285.0, 360.0) and looks_wet(tab, 715.0, 360.0)
+  expect redness_at(tab, 560.0, 360.0) > 200
+}
