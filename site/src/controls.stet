@@ -34,14 +34,18 @@ table key_speed(is_pressing: Bool, is_slow: Bool) -> F64 {
 const key_easing = 0.16
 
 // `pointer` is the id of the pointer that's pressing. A second finger is ignored while it is.
+// `has_lifted` keeps a lift for the next tick, which would miss it if a press came first.
 pub type Controls {
   target: Vector,
   pointer: Int? = none,
   keys: List<Key> = [],
   glide: Vector = Vector {},
+  has_lifted: Bool = false,
 }
 
 pub fn Controls.new(target: Vector) -> Controls { Controls { target } }
+
+fn Controls.is_down(self) -> Bool { @pointer is not none or @keys.has(:press) }
 
 // A mouse that's nudged while someone paints with the keys doesn't drag the brush away.
 pub fn Controls.point(edit self, pointer: Int, target: Vector) {
@@ -54,20 +58,29 @@ pub fn Controls.press(edit self, pointer: Int, target: Vector) {
 }
 
 pub fn Controls.lift(edit self, pointer: Int) {
-  if @pointer == pointer { @pointer = none }
+  if @pointer != pointer { return }
+  @pointer = none
+  if not @is_down() { @has_lifted = true }
 }
 
 pub fn Controls.hold(edit self, key: Key) {
   if not @keys.has(key) { @keys.push(key) }
 }
 
-pub fn Controls.release(edit self, key: Key) { @keys.retain(held => held != key) }
+pub fn Controls.release(edit self, key: Key) {
+  was_down = @is_down()
+  @keys.retain(held => held != key)
+  if was_down and not @is_down() { @has_lifted = true }
+}
 
-pub fn Controls.let_go(edit self) { self = Controls(@target) }
+pub fn Controls.let_go(edit self) {
+  self = Controls { target: @target, has_lifted: @has_lifted or @is_down() }
+}
 
 // What the player does in the next tick.
 pub fn Controls.next_hand(edit self) -> Hand {
-  is_pressing = @pointer is not none or @keys.has(:press)
+  is_pressing = @is_down() and not @has_lifted
+  @has_lifted = false
   var heading = Vector {}
   for key in @keys { heading += key.direction }
   wanted = heading.limited_to(1.0) * key_speed(is_pressing, @keys.has(:slow))
