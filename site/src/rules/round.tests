@@ -144,3 +144,10 @@ test "the stone under the brush is the one under its head, wherever the bristles
 
   expect round.sun_under_brush() == 80
 }
+
+test "a finger that's held on the fish's eye paints the eye, and no trail from the bucket" {
+  var round = Round(Place.fish.courtyard())
+  hold(edit round, at(282.0, 330.0), 60, is_pressing: true)
+  tally = Photo.of(round.paving).tally(round.courtyard.design)
+  expect tally.hits > 70 and tally.spills < 5
+}
