@@ -1,3 +1,4 @@
+import ./design
 import ./vector { at }
 
 fn hold(edit brush: Brush, target: Vector, ticks: Int, is_pressing: Bool = true) {
@@ -99,5 +100,46 @@ test "the brush touches nothing that's out of its reach" (moves: List<(i16, i16,
   for (x, y, is_pressing) in [(i16(0), i16(0), true)] + moves {
     hold(edit brush, at(F64(x), F64(y)), 25, is_pressing: is_pressing)
     for cell in brush.touches(1.0) { expect grid.center_of(cell).distance_to(brush.head) < 79.0 }
+  }
+}
+
+type Across = Int where 0 <= it < 960
+type Down = Int where 0 <= it < 720
+
+// A move lasts for up to 31 ticks, so the press may come while the brush is still flying. The head
+// skids a little as it stops, so the dot may reach two cells beyond a chalk stroke's edge.
+test "a press that's held still wets only a dot, wherever the brush was" (
+  moves: List<(Across, Down, u8, Bool)>,
+  goal: (Across, Down),
+) {
+  var brush = Brush(at(100.0, 100.0))
+  for (x, y, ticks, is_pressing) in moves {
+    hold(edit brush, at(F64(x), F64(y)), ticks % 32, is_pressing: is_pressing)
+  }
+
+  target = at(F64(goal.0), F64(goal.1))
+  hold(edit brush, copy brush.head, 1, is_pressing: false)
+  for _ in 0..100 {
+    hold(edit brush, target, 1)
+    for cell in brush.touches(1.0) {
+      expect grid.center_of(cell).distance_to(target) < design.half_width + 2.0 * grid.cell_size
+    }
+  }
+
+  expect brush.is_down
+}
+
+test "a hand that's dragged at any pace lands the brush soon, even if its moves come in bursts" {
+  ticks_apart = each(1, 2, 4)
+  for speed in 0..=600 by 5 {
+    for head_start in [0.0, 20.0, 100.0] {
+      var brush = Brush(at(100.0, 300.0))
+      for burst in 0..32 / ticks_apart {
+        gone = F64(burst * ticks_apart * speed) / 60.0
+        hold(edit brush, at(100.0 + head_start + gone, 300.0), ticks_apart)
+      }
+
+      expect brush.is_down
+    }
   }
 }
