@@ -18,7 +18,13 @@ const eagerness = 14.0
 const grip = 0.4
 const carrying_speed = 950.0
 
-// A pressed brush waits until it's this near the hand, so that it leaves no trail on its way there.
+// A pressed brush waits until it has settled under the hand, so that it leaves no trail on its way
+// there.
+const resting_reach = 4.0
+const resting_speed = 180.0
+
+// A hand that has gone this far since it pressed has begun its stroke, so the brush lands sooner.
+const shortest_drag = 4.0
 const landing_reach = 34.0
 
 // It never gets that near a hand that's moving fast, so it also lands once it's keeping pace.
@@ -41,6 +47,7 @@ pub type Brush {
   pub readonly is_down: Bool = false,
   pub readonly bristles: List<Bristle>,
   last_gap: F64 = 0.0,
+  pressed_at: Vector? = none,
 }
 
 pub fn Brush.new(head: Vector) -> Brush {
@@ -71,7 +78,8 @@ pub fn Brush.follow(edit self, hand: Hand) {
   claim if @is_down { hand.is_pressing }
 
   gap = grid.nearest_inside(hand.target) - @head
-  @is_down = hand.is_pressing and (@is_down or @has_caught_up(gap.length()))
+  @pressed_at = if hand.is_pressing { @pressed_at else hand.target } else { none }
+  @is_down = hand.is_pressing and (@is_down or @has_caught_up(hand.target, gap.length()))
   @last_gap = gap.length()
   limit = if @is_down { F64(top_speed) } else { carrying_speed }
   @velocity = @velocity.toward(gap * eagerness, grip).limited_to(limit)
@@ -79,9 +87,16 @@ pub fn Brush.follow(edit self, hand: Hand) {
   @trail_bristles()
 }
 
-fn Brush.has_caught_up(self, gap: F64) -> Bool {
+fn Brush.has_caught_up(self, target: Vector, gap: F64) -> Bool {
+  is_dragging = @pressed_at is some(start) and start.distance_to(target) > shortest_drag
+  if not is_dragging { return gap < resting_reach and @has_settled() }
   is_keeping_pace = @velocity.length() > chasing_speed and gap >= @last_gap
   gap < if is_keeping_pace { chasing_reach } else { landing_reach }
+}
+
+fn Brush.has_settled(self) -> Bool {
+  @velocity.length() < resting_speed
+    and @bristles.all(bristle => bristle.tip.distance_to(@head) < head_radius)
 }
 
 // On the ground, a tip stays where it is until its bristle is taut, so it cuts inside a turn. In

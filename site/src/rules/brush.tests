@@ -72,7 +72,7 @@ test "a tap near the brush leaves no trail from where it was" {
   goal = at(100.0 + each(40.0, 72.0, 85.0, 300.0), 300.0)
   var brush = Brush(at(100.0, 300.0))
   while not brush.is_down { hold(edit brush, goal, 1) }
-  expect brush.head.distance_to(goal) < 34.0
+  expect brush.head.distance_to(goal) < 4.0
 }
 
 test "the brush touches the ground from its head to the tips of its trailing bristles" {
@@ -127,6 +127,14 @@ test "a press that's held still wets only a dot, wherever the brush was" (
   }
 
   expect brush.is_down
+}
+
+test "a brush that's pressed again at once waits for its bristles to gather" {
+  var brush = landed_at(at(100.0, 300.0))
+  hold(edit brush, at(400.0, 300.0), 90)
+  hold(edit brush, at(400.0, 300.0), 1, is_pressing: false)
+  while not brush.is_down { hold(edit brush, at(400.0, 300.0), 1) }
+  expect point_of(brush).distance_to(brush.head) < head_radius
 }
 
 test "a hand that's dragged at any pace lands the brush soon, even if its moves come in bursts" {
