@@ -167,3 +167,10 @@ test "in every courtyard, the panel and the photograph count that courtyard's de
     tab.click("Keep painting")
   }
 }
+
+test "P takes the photograph while Shift is held to go slowly" {
+  tab = open_game()
+  tab.key_down("shift")
+  tab.press("p")
+  expect tab.is_visible("Only dry stones")
+}
