@@ -15,9 +15,13 @@ pub const all: List<Command<Shortcut>> = [
 
 var listener = shortcuts.Listener()
 
+fn shortcut_for(edit keys: shortcuts.Listener, event: KeyEvent) -> Shortcut? {
+  if event.repeat { return none }
+  keys.press(event, all)
+}
+
 pub fn hear(event: KeyEvent) {
-  if event.repeat { return }
-  shortcut = @listener.press(event, all) else return
+  shortcut = shortcut_for(edit @listener, event) else return
   match shortcut {
     :photograph => game.take_photo()
     :start_over => game.start_over()
