@@ -17,7 +17,9 @@ var listener = shortcuts.Listener()
 
 fn shortcut_for(edit keys: shortcuts.Listener, event: KeyEvent) -> Shortcut? {
   if event.repeat { return none }
-  keys.press(event, all)
+
+  // Shift may be held to go slowly, so it makes no difference here.
+  keys.press(KeyEvent { ..event, shift: false }, all)
 }
 
 pub fn hear(event: KeyEvent) {
