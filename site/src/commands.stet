@@ -1,5 +1,6 @@
 // The keyboard's shortcuts.
 import widgets/shortcuts { Command }
+import ./controls { key_for }
 import ./game
 import ./sounds
 
@@ -16,6 +17,9 @@ pub const all: List<Command<Shortcut>> = [
 var listener = shortcuts.Listener()
 
 fn shortcut_for(edit keys: shortcuts.Listener, event: KeyEvent) -> Shortcut? {
+  // A key that steers the brush does nothing else, whatever letter the keyboard's layout gives it.
+  claim result is none or key_for(event.code) is none
+
   if event.repeat { return none }
 
   // Shift may be held to go slowly, so it makes no difference here.
