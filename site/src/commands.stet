@@ -20,7 +20,7 @@ fn shortcut_for(edit keys: shortcuts.Listener, event: KeyEvent) -> Shortcut? {
   // A key that steers the brush does nothing else, whatever letter the keyboard's layout gives it.
   claim result is none or key_for(event.code) is none
 
-  if event.repeat { return none }
+  if event.repeat or key_for(event.code) is not none { return none }
 
   // Shift may be held to go slowly, so it makes no difference here.
   keys.press(KeyEvent { ..event, shift: false }, all)
