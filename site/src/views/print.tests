@@ -106,3 +106,15 @@ test "a spill on a flowerpot shows in the print that it counts against" {
   expect figures_in(tab, ".final dd")[0] < 0
   expect print_color(tab, 42.0, 42.0).g < dry.g - 30
 }
+
+test "Space that's still held from painting doesn't press the photograph's Try again" {
+  tab = open_game()
+  player.move_to(tab, 715.0, 360.0)
+  wait(1.4s)
+  tab.key_down("space")
+  wait(200ms)
+  tab.click("Take the photograph")
+  tab.key_repeat("space")
+  tab.key_up("space")
+  expect tab.count(css("dialog")) == 1 and figures_in(tab, ".sum")[0] > 60
+}
