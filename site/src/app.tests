@@ -174,3 +174,18 @@ test "P takes the photograph while Shift is held to go slowly" {
   tab.press("p")
   expect tab.is_visible("Only dry stones")
 }
+
+test "in any dialog, a key presses a button just if it went down there" {
+  set_time_limit(120s)
+  tab = open_game()
+  key = each("space", "enter")
+  for shortcut in ["p", "b", "?"] {
+    tab.key_down(key)
+    tab.press(shortcut)
+    tab.key_repeat(key)
+    tab.key_up(key)
+    expect tab.count(css("dialog")) == 1
+    tab.press(key)
+    expect tab.count(css("dialog")) == 0
+  }
+}
