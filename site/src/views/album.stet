@@ -1,11 +1,11 @@
 // The best photograph from each courtyard, side by side.
 import icons { Icon }
-import widgets/dialog
 import ../game
 import ../keepsakes
 import ../rules/photo { star_percents }
 import ../rules/places { Place }
 import ./heading { DialogHeading }
+import ./modal { Modal }
 import ./picker { Sketch }
 import ./print { Print }
 import ./stars { Stars }
@@ -13,7 +13,7 @@ import ./stars { Stars }
 pub view AlbumDialog() {
   live stars = Place.all.sum(place => keepsakes.stars_at(place))
 
-  <dialog.Dialog class="album light" aria-label="Album" on.close={game.keep_painting()}>
+  <Modal class="album light" aria-label="Album">
     <DialogHeading title="Album">
       if keepsakes.album.best.is_empty() {
         "Your best photograph of each courtyard will be kept here."
@@ -24,7 +24,7 @@ pub view AlbumDialog() {
     <ul>
       for place in Place.all { <Leaf place={place}/> }
     </ul>
-  </dialog.Dialog>
+  </Modal>
 }
 
 view Leaf(place: Place) {

@@ -1,12 +1,11 @@
 import icons { Icon }
-import widgets/dialog
 import widgets/shortcuts
 import ../commands
-import ../game
 import ./heading { DialogHeading }
+import ./modal { Modal }
 
 pub view HelpDialog() {
-  <dialog.Dialog class="help light" aria-label="How to play" on.close={game.keep_painting()}>
+  <Modal class="help light" aria-label="How to play">
     <DialogHeading title="How to play">
       "Fill the chalk outline with water, so that your first stroke is still wet when you finish the last."
     </DialogHeading>
@@ -45,5 +44,5 @@ pub view HelpDialog() {
       </dl>
       <shortcuts.Sheet commands={commands.all}/>
     </div>
-  </dialog.Dialog>
+  </Modal>
 }

@@ -1,23 +1,19 @@
 // The photograph that has just been taken, and what it scored.
 import browser
 import icons { Icon }
-import widgets/dialog
 import ../drawing/pen { pen_for }
 import ../drawing/print { draw_marking, draw_print, mounted }
 import ../game
 import ../rules/photo { Shot, Tally, star_percents }
 import ../rules/places { Place }
+import ./modal { Modal }
 import ./stars { Stars }
 
 pub view PrintDialog(place: Place, shot: Shot, is_best: Bool) {
   var is_marked = false
   live tally = shot.photo.tally(place.design())
 
-  <dialog.Dialog
-    class="developed light"
-    aria-label="Your photograph"
-    on.close={game.keep_painting()}
-  >
+  <Modal class="developed light" aria-label="Your photograph">
     <figure class="print">
       <Print place={place} shot={shot} is_marked={@is_marked} scale={1.5}/>
       <figcaption>"{place.title}, {place.hour}"</figcaption>
@@ -36,7 +32,7 @@ pub view PrintDialog(place: Place, shot: Shot, is_best: Bool) {
       </label>
       <Choices place={place} has_star={@tally.stars() > 0} on.save={save(place, shot)}/>
     </div>
-  </dialog.Dialog>
+  </Modal>
 }
 
 pub view Print(place: Place, shot: Shot, scale: F64, is_marked: Bool = false) {

@@ -1,0 +1,14 @@
+// A dialog over the courtyard.
+import widgets/dialog { Dialog }
+import ../game
+
+pub view Modal(children: view(), ...dialog) {
+  <Dialog ... on.close={game.keep_painting()} on.keydown={ignore_held_space(event)}>
+    children()
+  </Dialog>
+}
+
+// Space may still be down from painting, and its repeats would press the button that has the focus.
+fn ignore_held_space(event: KeyEvent) {
+  if event.repeat and event.code == "Space" { event.prevent_default() }
+}
