@@ -146,3 +146,14 @@ test "a finger that lands just as another lifts begins a new stroke" {
   expect looks_wet(tab, 285.0, 360.0) and looks_wet(tab, 715.0, 360.0)
   expect redness_at(tab, 560.0, 360.0) > 200
 }
+
+test "Space paints after Sound has been clicked, and doesn't switch it again" {
+  tab = open_game()
+  move_to(tab, 500.0, 360.0)
+  wait(1.4s)
+  tab.click("Sound")
+  tab.key_down("space")
+  wait(200ms)
+  tab.key_up("space")
+  expect tab.is_visible("386 ml") and tab.attribute("Sound", "aria-pressed") == "false"
+}
