@@ -1,4 +1,4 @@
-import test_tabs { wait }
+import test_tabs { css, wait }
 import ../player {
   canvas, dab, looks_wet, move_to, open_game, pixels_per_unit, put_brush_aside, redness_at,
 }
@@ -156,4 +156,26 @@ test "Space paints after Sound has been clicked, and doesn't switch it again" {
   wait(200ms)
   tab.key_up("space")
   expect tab.is_visible("386 ml") and tab.attribute("Sound", "aria-pressed") == "false"
+}
+
+test "wherever the page is clicked, the keys stay with the brush" {
+  set_time_limit(120s)
+  tab = open_game()
+  page = css("main")
+  spots = tab.bounding_boxes(css("main button, h1, h2, .panel p, .panel dl"))
+  for spot in spots + [test_tabs.BoundingBox { x: 0.0, y: 0.0, width: 8.0, height: 8.0 }] {
+    tab.point_at(page, spot.x + spot.width / 2.0, spot.y + spot.height / 2.0)
+    tab.pointer_down()
+    tab.pointer_up()
+    if tab.count(css("dialog")) > 0 { tab.press("escape") }
+    expect tab.is_focused(canvas())
+  }
+}
+
+test "Tab still reaches the buttons, and a press on the courtyard takes the keys back" {
+  tab = open_game()
+  tab.press("tab")
+  expect tab.is_focused("Take the photograph")
+  dab(tab, 500.0, 360.0)
+  expect tab.is_focused(canvas())
 }
