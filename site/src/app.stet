@@ -23,7 +23,7 @@ claim never uses Reservoir.soak_up except [Round.step]
 claim never uses Storage.set except [keepsakes.offer, sounds.toggle]
 
 view Page() {
-  <main class="game light" on.keydown={commands.hear(event)}>
+  <main class="game light" on.keydown={commands.hear(event)} on.mousedown={keep_focus(event)}>
     <header class="masthead"><h1>"Before the Courtyard Dries"</h1></header>
     <div class="stage"><Stage/><Prompt/></div>
     <Panel/>
@@ -38,4 +38,10 @@ view Page() {
       none => {}
     }
   </main>
+}
+
+// The keys steer only while the courtyard has the focus, so a click beside it mustn't take that
+// away. A press on the courtyard itself is stopped there, and gives it the focus as usual.
+fn keep_focus(event: PointerEvent) {
+  if game.overlay is none { event.prevent_default() }
 }

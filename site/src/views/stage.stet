@@ -20,6 +20,7 @@ pub view Stage() {
     autofocus
     aria-label="The courtyard, with a design in chalk: {game.place.title}"
     on.pointerdown={if event.button == 0 { game.press(event.id, ground_under(event)) }}
+    on.mousedown={event.stop_propagation()}
     on.pointermove={game.point(event.id, ground_under(event))}
     on.pointerup={game.lift(event.id)}
     on.pointercancel={game.lift(event.id)}
