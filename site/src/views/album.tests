@@ -1,5 +1,7 @@
+import json
 import test_tabs { BrowserTab, css, open_blank_tab }
 import ../player { dab, figures_in, open_game, paint_circle }
+import ../rules/album { Album }
 import ../shots { open_album, shot_with, store_album }
 
 with test_tabs
@@ -77,4 +79,13 @@ test "a page shows its own courtyard, and follows a better photograph from anoth
   store_album(tab, [(:fish, shot_with(:fish, 5632, 0, ticks: each(700, 600)))])
   expect figures_in(tab, ".best") == [5632]
   expect leaf_color(tab, "Fish", 400.0, 505.0).r < 150
+}
+
+// A test can't kill the browser, but :unsent is the only area whose texts outlast that.
+test "a best photograph is saved where it outlasts a killed browser" {
+  tab = open_game()
+  dab(tab, 285.0, 360.0)
+  score = photographed_score(tab)
+  saved = json.try_decode<Album>(tab.stored(:unsent, "courtyard-album") else "")
+  expect saved?.tallies().get(:circle)?.score() == score
 }
