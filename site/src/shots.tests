@@ -1,6 +1,6 @@
 // Made-up photographs, for the page's tests to put in the album.
 import json
-import test_tabs { BrowserTab }
+import test_tabs { BrowserTab, TabStorageArea }
 import ./player { open_game }
 import ./rules/grid { cell_count }
 import ./rules/paving { Paving }
@@ -23,8 +23,8 @@ pub fn shot_with(place: Place, hits: Int, spills: Int, ticks: Int = 0) -> Shot {
 }
 
 // Saves an album that has just these photographs, whatever they score, as another tab would.
-pub fn store_album(tab: BrowserTab, pages: [(Place, Shot)]) {
-  tab.store(:local, "courtyard-album", `{"best":` + json.encode<List<(Place, Shot)>>(pages) + "}")
+pub fn store_album(tab: BrowserTab, pages: [(Place, Shot)], area: TabStorageArea = :unsent) {
+  tab.store(area, "courtyard-album", `{"best":` + json.encode<List<(Place, Shot)>>(pages) + "}")
 }
 
 pub fn open_album(pages: [(Place, Shot)]) -> BrowserTab {

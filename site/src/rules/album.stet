@@ -45,3 +45,17 @@ pub fn Album.offer(edit self, place: Place, shot: Shot) -> Bool {
   @best[place] = shot
   true
 }
+
+// Offers each photograph in another album for its own page.
+pub fn Album.take_in(edit self, other: Album) {
+  claim every place, shot in other.best {
+    score(place, shot) <= 0
+      or (@best.get(place) is some(now) and score(place, now) >= score(place, shot))
+  }
+
+  claim every place: Place {
+    @best.get(place) == old @best.get(place) or @best.get(place) == other.best.get(place)
+  }
+
+  for place, shot in other.best { _ = @offer(place, shot) }
+}

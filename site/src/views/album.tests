@@ -53,7 +53,8 @@ test "an empty album says what it's for, and a blank page leads to its courtyard
 test "a photograph is still scored if the saved album is damaged, or there's no room for it" {
   tab = open_game()
   if each(true, false) {
-    tab.store(:local, "courtyard-album", `{"best":[["circle",{"photo":{"darkness":"AAAA"}}]]}`)
+    damaged = `{"best":[["circle",{"photo":{"darkness":"AAAA"}}]]}`
+    tab.store(each(:unsent, :local), "courtyard-album", damaged)
     tab.reload()
     tab.click("Take the brush")
   } else {
@@ -88,4 +89,22 @@ test "a best photograph is saved where it outlasts a killed browser" {
   score = photographed_score(tab)
   saved = json.try_decode<Album>(tab.stored(:unsent, "courtyard-album") else "")
   expect saved?.tallies().get(:circle)?.score() == score
+}
+
+test "what an earlier version saved stays in the album, and has to be beaten" {
+  tab = open_game()
+  store_album(tab, [(:fish, shot_with(:fish, 200, 0)), (:tea, shot_with(:tea, 300, 0))])
+  pages = [(Place.circle, 1000), (:fish, 100), (:tea, 400)]
+  store_album(tab, pages.map(((place, hits)) => (place, shot_with(place, hits, 0))), area: :local)
+  earlier = tab.stored(:local, "courtyard-album")
+  tab.reload()
+  tab.click("Album")
+  expect figures_in(tab, ".best") == [1000, 200, 400]
+  tab.click("Paint Circle")
+  dab(tab, 285.0, 360.0)
+  expect photographed_score(tab) > 0 and not tab.is_visible("Your best here")
+  tab.reload()
+  tab.click("Album")
+  expect figures_in(tab, ".best") == [1000, 200, 400]
+  expect tab.stored(:local, "courtyard-album") == earlier
 }
