@@ -13,13 +13,14 @@ import ./views/print { PrintDialog }
 import ./views/prompt { Prompt }
 import ./views/stage { Stage }
 
-// Water moves only in a round's step, so that step's claims cover all that the page can do to it.
+// Within a round, water moves only in its step, so that step's claims cover all that the page can
+// do to it, short of beginning a new round.
 claim never uses Paving.wet except [Round.step]
 claim never uses Paving.dry except [Round.step]
 claim never uses Reservoir.give except [Round.step]
 claim never uses Reservoir.soak_up except [Round.step]
 
-// Only these write to the browser's storage, so no handler can go round the album's rules.
+// Only these write to the browser's storage. What they write is only tested.
 claim never uses Storage.set except [keepsakes.offer, sounds.toggle]
 
 view Page() {

@@ -19,6 +19,9 @@ const slowness = 19_000
 pub fn dried(water: Water, sun: Sun) -> Water {
   claim if water == 0 { result == 0 } else { result < water }
 
+  // A mark fades, and doesn't vanish: it loses at most a hundredth of its water, and a microliter.
+  claim water - result <= water / 100 + 1000
+
   max(0, water - (water + film) * (sun + air) / slowness)
 }
 
