@@ -1,8 +1,16 @@
 // What has to be in view, in any window from 320 by 480 or 568 by 320 up.
 import test_tabs { BoundingBox, BrowserTab, css, wait }
 import ./player { canvas, open_game }
+import ./rules/places { Place }
 
 with test_tabs
+
+// The smallest windows, some common ones, and those on each side of a change in the layout.
+const windows = [
+  (320, 480), (320, 1000), (390, 664), (480, 480), (481, 480), (521, 521), (522, 521), (568, 320),
+  (667, 375), (740, 740), (742, 741), (820, 1100), (844, 390), (1000, 320), (1000, 520),
+  (1000, 521), (1200, 1200), (1366, 650), (1366, 800), (1920, 1080),
+]
 
 fn is_within(inner: BoundingBox, outer: BoundingBox) -> Bool {
   outer.x <= inner.x
@@ -39,4 +47,75 @@ test "on a phone, choosing a courtyard or taking the brush leaves the shutter in
   scroll_to_end(tab)
   tab.click("Take the brush")
   expect_ready_to_paint(tab, width, height)
+}
+
+type Route =
+  | picker
+  | album
+  | start_over
+  | shortcut
+  | try_again
+  | next
+  | show_me
+  | take_the_brush
+  | steering_key
+  | press
+
+fn begin_round(tab: BrowserTab, route: Route) {
+  if route is :take_the_brush | :steering_key | :press { tab.click("Show me") }
+  scroll_to_end(tab)
+  match route {
+    :picker => tab.click("Fish")
+    :album => {
+      tab.click("Album")
+      tab.click("Paint Tea")
+    }
+    :start_over => tab.click("Start over")
+    :shortcut => tab.press("r")
+    :try_again | :next => {
+      tab.press("p")
+      tab.click(if route == :next { css(".choices :first-child") } else { "Try again" })
+    }
+    :show_me => tab.click("Show me")
+    :take_the_brush => tab.click("Take the brush")
+    :steering_key => tab.press("left")
+    :press => {
+      player.move_to(tab, 900.0, 700.0)
+      tab.pointer_down()
+      tab.pointer_up()
+    }
+  }
+}
+
+test "however a round begins, the courtyard and the shutter are in view" {
+  set_time_limit(180s)
+  tab = open_game()
+  (width, height) = each((320, 480), (480, 480), (568, 320), (844, 390), (1000, 521))
+  tab.resize(width, height)
+  for route in Route.all {
+    begin_round(tab, route)
+    expect_ready_to_paint(tab, width, height)
+  }
+}
+
+test "every courtyard begins with the shutter in view, in a window of any shape" {
+  set_time_limit(180s)
+  tab = open_game()
+  (width, height) = each(windows)
+  tab.resize(width, height)
+  for place in Place.all {
+    tab.click(place.title)
+    expect_ready_to_paint(tab, width, height)
+  }
+}
+
+test "the gardener, starting again, doesn't scroll the panel from under the player" {
+  set_time_limit(120s)
+  tab = test_tabs.open_tab("/")
+  tab.set_frame_rate(4)
+  tab.resize(844, 390)
+  scroll_to_end(tab)
+  tools = tab.bounding_box(css(".tools"))
+  wait(20s)
+  expect tools.y < 390.0 and tab.bounding_box(css(".tools")) == tools
 }
