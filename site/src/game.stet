@@ -47,7 +47,7 @@ pub fn go_to(place: Place) {
 }
 
 pub fn start_over() {
-  keep_painting()
+  turn_to_courtyard()
   @round = Round(@place.courtyard())
   @controls = Controls(@round.brush.head)
   @gardener = none
@@ -55,8 +55,16 @@ pub fn start_over() {
 }
 
 pub fn ask_gardener() {
-  keep_painting()
+  turn_to_courtyard()
   restart_gardener()
+}
+
+// The courtyard and the shutter are both in view when nothing is scrolled. In an upright window
+// it's the page that scrolls, and otherwise the panel.
+fn turn_to_courtyard() {
+  keep_painting()
+  Window.scroll("html", 0, 0)
+  Window.scroll("panel", 0, 0)
 }
 
 fn restart_gardener() {

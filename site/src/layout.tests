@@ -74,7 +74,7 @@ fn begin_round(tab: BrowserTab, route: Route) {
     :shortcut => tab.press("r")
     :try_again | :next => {
       tab.press("p")
-      tab.click(if route == :next { css(".choices :first-child") } else { "Try again" })
+      tab.click(if route == :next { css(".choices button", showing: "Next") } else { "Try again" })
     }
     :show_me => tab.click("Show me")
     :take_the_brush => tab.click("Take the brush")

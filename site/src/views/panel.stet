@@ -6,7 +6,7 @@ import ./gauges { Conditions, Score }
 import ./picker { Picker }
 
 pub view Panel() {
-  <aside class="panel">
+  <aside id="panel" class="panel">
     <hgroup class="place">
       <h2>{game.place.title} " " <small>{game.place.hour}</small></h2>
       <p>{game.place.advice()}</p>
