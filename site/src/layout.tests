@@ -1,7 +1,9 @@
 // What has to be in view, in any window from 320 by 480 or 568 by 320 up.
 import test_tabs { BoundingBox, BrowserTab, css, wait }
 import ./player { canvas, open_game }
+import ./rules/grid
 import ./rules/places { Place }
+import ./rules/vector { Vector, at }
 
 with test_tabs
 
@@ -118,4 +120,33 @@ test "the gardener, starting again, doesn't scroll the panel from under the play
   tools = tab.bounding_box(css(".tools"))
   wait(20s)
   expect tools.y < 390.0 and tab.bounding_box(css(".tools")) == tools
+}
+
+// The chalk outline ends this far from the middle of a stroke.
+const chalk_reach = 25.5
+
+// Where on the screen the ground is, for this far each way from a point.
+fn box_around(courtyard: BoundingBox, point: Vector, reach: F64) -> BoundingBox {
+  scale = courtyard.width / grid.width
+  BoundingBox {
+    x: courtyard.x + (point.x - reach) * scale,
+    y: courtyard.y + (point.y - reach) * scale,
+    width: 2.0 * reach * scale,
+    height: 2.0 * reach * scale,
+  }
+}
+
+test "on a phone, the first hint leaves the cat's ears in view, and goes without moving them" {
+  tab = open_game()
+  (width, height) = each((390, 664), (844, 390))
+  tab.resize(width, height)
+  tab.click("Cat")
+  expect tab.texts(css(".prompt")) == ["Hold and drag along the chalk to paint."]
+  (hint, courtyard) = (tab.bounding_box(css(".prompt")), tab.bounding_box(canvas()))
+  for ear in [at(335.0, 65.0), at(525.0, 65.0)] {
+    expect not hint.overlaps(box_around(courtyard, ear, chalk_reach))
+  }
+
+  player.dab(tab, 335.0, 65.0)
+  expect tab.count(css(".prompt")) == 0 and tab.bounding_box(canvas()) == courtyard
 }
