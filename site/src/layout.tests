@@ -1,6 +1,7 @@
 // What has to be in view, in any window from 320 by 480 or 568 by 320 up.
 import test_tabs { BoundingBox, BrowserTab, css, wait }
 import ./player { canvas, open_game }
+import ./rules/courtyard { bucket_radius }
 import ./rules/grid
 import ./rules/places { Place }
 import ./rules/vector { Vector, at }
@@ -14,6 +15,10 @@ const windows = [
   (1000, 521), (1200, 1200), (1366, 650), (1366, 800), (1920, 1080),
 ]
 
+fn window_of(width: Int, height: Int) -> BoundingBox {
+  BoundingBox { x: 0.0, y: 0.0, width: F64(width), height: F64(height) }
+}
+
 fn is_within(inner: BoundingBox, outer: BoundingBox) -> Bool {
   outer.x <= inner.x
     and inner.x + inner.width <= outer.x + outer.width
@@ -23,8 +28,7 @@ fn is_within(inner: BoundingBox, outer: BoundingBox) -> Bool {
 
 // The panel cuts off what has been scrolled out of it, even if that's still in the window.
 fn expect_ready_to_paint(tab: BrowserTab, width: Int, height: Int) {
-  window = BoundingBox { x: 0.0, y: 0.0, width: F64(width), height: F64(height) }
-  shutter = tab.bounding_box(css(".shutter"))
+  (window, shutter) = (window_of(width, height), tab.bounding_box(css(".shutter")))
   expect is_within(tab.bounding_box(canvas()), window)
   expect is_within(shutter, window) and is_within(shutter, tab.bounding_box(css(".panel")))
 }
@@ -148,5 +152,38 @@ test "on a phone, the first hint leaves the cat's ears in view, and goes without
   }
 
   player.dab(tab, 335.0, 65.0)
+  expect tab.count(css(".prompt")) == 0 and tab.bounding_box(canvas()) == courtyard
+}
+
+fn expect_prompt_in_the_clear(tab: BrowserTab, place: Place, width: Int, height: Int) {
+  (prompt, courtyard) = (tab.bounding_box(css(".prompt")), tab.bounding_box(canvas()))
+  points = place.strokes().flat_map(stroke => stroke.points)
+  expect not points.any(point => prompt.overlaps(box_around(courtyard, point, chalk_reach)))
+  expect not prompt.overlaps(box_around(courtyard, place.bucket, bucket_radius))
+
+  // It can be read, and isn't in the way of anything else.
+  expect is_within(prompt, window_of(width, height))
+  expect tab.bounding_boxes(css(".prompt > *")).all(part => is_within(part, prompt))
+  expect not tab.bounding_boxes(css("h1, .panel > *")).any(other => prompt.overlaps(other))
+}
+
+test "no prompt covers a design or a bucket, or moves the courtyard, in a window of any shape" {
+  set_time_limit(180s)
+  tab = open_game()
+  (width, height) = each(windows)
+  tab.resize(width, height)
+  for place in Place.all {
+    tab.click(place.title)
+    expect_prompt_in_the_clear(tab, place, width, height)
+
+    // The circle has the welcome inside it, in place of the gardener's prompt.
+    if place == :circle { continue }
+    tab.click("Show me")
+    expect_prompt_in_the_clear(tab, place, width, height)
+  }
+
+  tab.click("Take the brush")
+  courtyard = tab.bounding_box(canvas())
+  player.dab(tab, 500.0, 360.0)
   expect tab.count(css(".prompt")) == 0 and tab.bounding_box(canvas()) == courtyard
 }
