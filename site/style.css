@@ -39,14 +39,13 @@ h1, h2, h3 { font-family: var(--font-heading); font-weight: 600; color: var(--in
   position: relative;
   container-type: inline-size;
   align-self: center;
-  overflow: hidden;
   border-radius: 10px;
   box-shadow: 0 0 0 1px #22303f30, 0 10px 30px #4a361640;
   user-select: none;
   -webkit-user-select: none;
 }
 
-#courtyard { display: block; width: 100%; aspect-ratio: 4 / 3; touch-action: none; cursor: crosshair }
+#courtyard { display: block; width: 100%; aspect-ratio: 4 / 3; border-radius: inherit; touch-action: none; cursor: crosshair }
 
 #courtyard:focus-visible { outline: none }
 
@@ -71,25 +70,29 @@ h1, h2, h3 { font-family: var(--font-heading); font-weight: 600; color: var(--in
 .welcome > * { margin: 0 }
 .welcome h2 { font-size: 3.5cqw; font-style: italic; line-height: 1.1 }
 .welcome p { font-size: max(1.65cqw, 12px); line-height: 1.35 }
+
+/* No design or bucket reaches into the top 5.3% of a courtyard. A prompt stands on that line, and
+   takes any more height that it needs from the margin above. */
 .prompt {
-  top: 10px;
+  bottom: 94.7%;
   left: 10px;
   display: flex;
-  gap: 4px;
-  align-items: center;
-  padding: 5px;
-  border-radius: 10px;
+  min-height: clamp(23px, 3.9cqw + 7px, 36px);
+  border-radius: 8px;
   background: var(--paper);
-  box-shadow: 0 2px 8px #22303f40;
+  box-shadow: inset 0 0 0 1px #22303f50;
   font-size: 0.875rem;
+  line-height: 1.2;
 }
-.prompt span { padding: 2px 8px }
+.prompt span { align-self: center; padding: 2px 12px }
+.prompt button { min-height: 0; padding-block: 0 }
 
 @container (width < 640px) {
   .welcome { padding: 0 }
   .welcome h2 { font-size: 4cqw }
   .welcome p, .welcome svg, .prompt span:not(:only-child) { display: none }
-  :is(.welcome, .prompt) button { min-height: 32px; padding-inline: 8px; font-size: 0.8rem }
+  .welcome button { min-height: 32px }
+  :is(.welcome, .prompt) button { padding-inline: 8px; font-size: 0.8rem }
 }
 
 /* The padding leaves room for focus rings inside the part that scrolls. */
