@@ -118,3 +118,10 @@ test "Space that's still held from painting doesn't press the photograph's Try a
   tab.key_up("space")
   expect tab.count(css("dialog")) == 1 and figures_in(tab, ".sum")[0] > 60
 }
+
+test "with no star, Keep painting is as wide as the other buttons" {
+  tab = open_game()
+  dab(tab, 42.0, 42.0)
+  tab.click("Take the photograph")
+  expect tab.bounding_box("Keep painting").width == tab.bounding_box("Try again").width
+}
