@@ -125,3 +125,23 @@ test "with no star, Keep painting is as wide as the other buttons" {
   tab.click("Take the photograph")
   expect tab.bounding_box("Keep painting").width == tab.bounding_box("Try again").width
 }
+
+test "a photograph's buttons fill each of their rows, whichever of them there are" {
+  set_time_limit(120s)
+  tab = open_game()
+  (title, has_star) = each(("Circle", false), ("Circle", true), ("Forever", false))
+  tab.click(title)
+  if has_star { paint_circle(tab, degrees: 180) }
+  tab.click("Take the photograph")
+  expect (tab.count(css("dialog .earned")) > 0) == has_star
+  for (width, height) in [(1366, 800), (844, 390), (320, 480), (820, 1100)] {
+    tab.resize(width, height)
+    buttons = tab.bounding_boxes(css(".choices button"))
+    whole_width = tab.bounding_box(css(".choices")).width
+    for button in buttons {
+      row = buttons.filter(other => other.y == button.y)
+      gaps = 8.0 * F64(row.size - 1)
+      expect whole_width.is_near(row.sum(box => box.width) + gaps, 0.5)
+    }
+  }
+}
