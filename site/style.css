@@ -225,8 +225,9 @@ dialog.developed > * { margin: 0 }
 .result > * { margin: 0 }
 .result h2 { font-size: 1.45rem; line-height: 1.15 }
 .next-star { font-size: 0.875rem }
-.choices { display: grid; grid-template-columns: 1fr 1fr; gap: 8px; margin-top: 6px }
-.choices :is(.primary, .ghost, :first-child) { grid-column: span 2 }
+.choices { display: flex; flex-wrap: wrap; gap: 8px; margin-top: 6px }
+.choices button { flex: 1 1 40% }
+.choices :is(.primary, .ghost, button:first-child) { flex-basis: 100% }
 
 .reckoning { display: grid; gap: 4px; font-variant-numeric: tabular-nums }
 .reckoning div { display: flex; justify-content: space-between; align-items: baseline }
