@@ -33,7 +33,7 @@ fn caption_of(picture: Picture) -> List<u8> {
 
 test "a caption has the courtyard's name, the score and the design's size" {
   expect caption(:circle, shot_with(:circle, 1500, 20)) == "Circle: 1,480 of 3,699"
-  expect caption(:fish, shot_with(:fish, 3, 10)) == "Fish: -7 of 5,632"
+  expect caption(:fish, shot_with(:fish, 3, 10)) == "Fish: −7 of 5,632"
   expect caption(:tea, shot_of([])) == "Tea: 0 of 6,997"
 }
 

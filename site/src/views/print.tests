@@ -145,3 +145,11 @@ test "a photograph's buttons fill each of their rows, whichever of them there ar
     }
   }
 }
+
+test "a spill on a flowerpot scores with a minus sign, in the panel and in the photograph" {
+  tab = open_game()
+  dab(tab, 42.0, 42.0)
+  tab.click("Take the photograph")
+  score = "−{figures_in(tab, ".spills dd")[0]}"
+  expect tab.texts(css(".total strong, .final dd")) == [score, score]
+}
