@@ -1,6 +1,7 @@
 import test_tabs { css, wait }
 import ./player { dab, move_to, open_game, put_brush_aside, looks_wet, figures_in }
 import ./rules/places { Place }
+import ./shots { shot_with, store_album }
 
 with test_tabs
 
@@ -188,4 +189,19 @@ test "in any dialog, a key presses a button just if it went down there" {
     tab.press(key)
     expect tab.count(css("dialog")) == 0
   }
+}
+
+test "no screen shows a negative score with a hyphen" {
+  set_time_limit(120s)
+  tab = open_game()
+  dab(tab, 100.0, 100.0)
+  pages = [(Place.circle, 1), (:fish, 234), (:tea, 1234), (:cat, 0)]
+  store_album(tab, pages.map(((place, spills)) => (place, shot_with(place, 0, spills))))
+  for shortcut in ["p", "?", "b"] {
+    tab.press("escape")
+    tab.press(shortcut)
+    expect figures_in(tab, ".total")[0] < 0 and not tab.screen().has('-')
+  }
+
+  expect tab.texts(css(".best")) == ["−1", "−234", "−1,234", "0"]
 }

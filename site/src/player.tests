@@ -42,7 +42,7 @@ pub fn looks_wet(tab: BrowserTab, x: F64, y: F64) -> Bool { redness_at(tab, x, y
 
 // The whole numbers in an element's text, in order.
 pub fn figures_in(tab: BrowserTab, selector: Str) -> List<Int> {
-  text = tab.texts(css(selector)).join(" ").replace(",", "")
+  text = tab.texts(css(selector)).join(" ").replace(",", "").replace("−", "-")
   text.split(' ').list().filter_map(word => word.to_int())
 }
 
