@@ -43,7 +43,7 @@ const caption_height = 84.0
 
 fn caption(place: Place, shot: Shot) -> Text {
   tally = shot.photo.tally(place.design())
-  "{place.title}: {tally.score().with_commas()} of {tally.design_size.with_commas()}"
+  "{place.title}: {tally.written_score()} of {tally.design_size.with_commas()}"
 }
 
 // The print on a white card, with a caption under it.

@@ -63,6 +63,9 @@ pub fn Photo.tally(self, design: Design) -> Tally {
 
 pub fn Tally.score(self) -> Int { @hits - @spills }
 
+// A negative score has a minus sign, and not a hyphen.
+pub fn Tally.written_score(self) -> Text { @score().with_commas().replace("-", "−") }
+
 // The score as a percentage of the design's cells that each star asks for.
 pub const star_percents = [30, 50, 70]
 

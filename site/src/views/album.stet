@@ -40,7 +40,7 @@ view Leaf(place: Place) {
       <span class="title">{place.title}</span>
       shot = keepsakes.album.best.get(place) else return
       tally = keepsakes.tallies.get(place) else return
-      <span class="best">{tally.score().with_commas()}</span>
+      <span class="best">{tally.written_score()}</span>
       <Stars count={tally.stars()}/>
       <button
         class="ghost icon small"

@@ -13,7 +13,7 @@ pub view Score(tally: Tally) {
 
   <section class="score" aria-label="Score">
     <p class="total">
-      <strong>{tally.score().with_commas()}</strong>
+      <strong>{tally.written_score()}</strong>
       " of {tally.design_size.with_commas()}"
     </p>
     <div class="bar starred">

@@ -53,7 +53,7 @@ view Reckoning(tally: Tally, is_marked: Bool) {
   <dl class="reckoning" class.marked={is_marked}>
     <div class="hits"><dt>"Wet in the design"</dt><dd>{tally.hits.with_commas()}</dd></div>
     <div class="spills"><dt>"Wet outside it"</dt><dd>"− {tally.spills.with_commas()}"</dd></div>
-    <div class="final"><dt>"Score"</dt><dd>{tally.score().with_commas()}</dd></div>
+    <div class="final"><dt>"Score"</dt><dd>{tally.written_score()}</dd></div>
     <div class="missed">
       <dt>"Dry in the design"</dt>
       <dd>{(tally.design_size - tally.hits).with_commas()}</dd>
