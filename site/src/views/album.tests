@@ -1,7 +1,8 @@
 import json
-import test_tabs { BrowserTab, css, open_blank_tab }
+import test_tabs { BrowserTab, TabStorageArea, css }
 import ../player { dab, figures_in, open_game, paint_circle }
 import ../rules/album { Album }
+import ../rules/photo { Shot }
 import ../shots { open_album, shot_with, store_album }
 
 with test_tabs
@@ -107,4 +108,41 @@ test "what an earlier version saved stays in the album, and has to be beaten" {
   tab.click("Album")
   expect figures_in(tab, ".best") == [1000, 200, 400]
   expect tab.stored(:local, "courtyard-album") == earlier
+}
+
+const apology = "Some saved photographs couldn't be read."
+
+fn page_text(name: Str, shot: Shot) -> Text { json.encode((name, shot)) }
+fn album_text(pages: [Text]) -> Text { `{"best":[` + pages.join(",") + "]}" }
+fn good_fish() -> Text { page_text("fish", shot_with(:fish, 4000, 0)) }
+fn short_circle() -> Text { `["circle",{"photo":{"darkness":"AAAA"},"ticks":0}]` }
+
+fn open_album_saved_as(text: Str, area: TabStorageArea) -> BrowserTab {
+  tab = open_game()
+  tab.store(area, "courtyard-album", text)
+  tab.reload()
+  tab.click("Album")
+  tab
+}
+
+test "a good fish outlasts a circle that's cut short, and the next photograph" {
+  tab = open_album_saved_as(album_text([good_fish(), short_circle()]), :unsent)
+  expect figures_in(tab, ".best") == [4000] and tab.count(css(".blank")) == 7
+  expect tab.is_visible("3 of 24 stars") and tab.is_visible(apology)
+  tab.click("Paint Circle")
+  dab(tab, 285.0, 360.0)
+  score = photographed_score(tab)
+  tab.reload()
+  tab.click("Album")
+  expect figures_in(tab, ".best") == [score, 4000]
+}
+
+test "the album says when its whole text can't be read, and not when it's new or sound" {
+  area = each<TabStorageArea>(:unsent, :local)
+  tab = open_album_saved_as(each("not an album", `{"worst":7}`), area)
+  expect tab.count(css(".blank")) == 8 and tab.is_visible(apology)
+  for text in [none, some(album_text([])), some(album_text([good_fish()]))] {
+    tab.store(area, "courtyard-album", text)
+    expect not tab.is_visible(apology)
+  }
 }
