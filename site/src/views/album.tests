@@ -146,3 +146,80 @@ test "the album says when its whole text can't be read, and not when it's new or
     expect not tab.is_visible(apology)
   }
 }
+
+// Some of these leave the whole text without the form of JSON.
+fn bad_pages() -> List<Text> {
+  shot = shot_with(:circle, 3000, 0)
+  whole = page_text("circle", shot)
+  [
+    short_circle(),
+    page_text("moon", shot),
+    whole.replace(`,"ticks":0`, ""),
+    "null",
+    whole.first_bytes(20_000),
+    whole.replace(`["circle"`, ""),
+  ]
+}
+
+test "whatever is wrong with one page, the others count and are kept, and so is its text" {
+  set_time_limit(180s)
+  var pages = [good_fish(), page_text("tea", shot_with(:tea, 2100, 0))].list()
+  number = each(0..bad_pages().size)
+  pages.insert(number % 3, bad_pages()[number])
+  (text, area) = (album_text(pages), each<TabStorageArea>(:unsent, :local))
+  tab = open_album_saved_as(text, area)
+  expect figures_in(tab, ".best") == [4000, 2100]
+  expect tab.is_visible("4 of 24 stars") and tab.is_visible(apology)
+
+  // The fish has to be beaten, and the circle's page is free.
+  tab.click("Paint Fish")
+  dab(tab, 780.0, 350.0)
+  expect photographed_score(tab) > 0 and not tab.is_visible("Your best here")
+  tab.press("escape")
+  tab.click("Circle")
+  dab(tab, 285.0, 360.0)
+  score = photographed_score(tab)
+  tab.reload()
+  tab.click("Album")
+  expect figures_in(tab, ".best") == [score, 4000, 2100]
+  expect tab.stored_keys(area).any(key => tab.stored(area, key) == text)
+}
+
+test "a page that can be read stays, even if it no longer scores above zero" {
+  pages = [page_text("fish", shot_with(:fish, 0, 5)), page_text("tea", shot_with(:tea, 0, 0))]
+  text = album_text(if each(false, true) { pages + [short_circle()] } else { pages })
+  tab = open_album_saved_as(text, each<TabStorageArea>(:unsent, :local))
+  expect figures_in(tab, ".best") == [-5, 0]
+}
+
+test "a tab that has missed a damaged save still keeps its good pages" {
+  tab = open_game()
+  text = album_text([short_circle(), good_fish()])
+  tab.store(:unsent, "courtyard-album", text, is_heard: false)
+  dab(tab, 285.0, 360.0)
+  _ = photographed_score(tab)
+  tab.reload()
+  tab.click("Album")
+  expect figures_in(tab, ".best").has(4000)
+}
+
+test "each unreadable text is set aside, even if storage was full at first" {
+  set_time_limit(120s)
+  tab = open_game()
+  texts = [album_text([good_fish(), short_circle()]), "not an album"]
+  for text in texts {
+    tab.store(:unsent, "courtyard-album", text)
+    tab.reload()
+    tab.click("Take the brush")
+    dab(tab, 285.0, 360.0)
+    for is_full in [true, false] {
+      tab.set_storage_full(is_full)
+      _ = photographed_score(tab)
+      tab.click("Keep painting")
+      expect (tab.stored(:unsent, "courtyard-album") == text) == is_full
+    }
+  }
+
+  kept = tab.stored_keys(:unsent).filter_map(key => tab.stored(:unsent, key))
+  expect texts.all(text => kept.has(text))
+}
