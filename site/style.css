@@ -266,6 +266,7 @@ dialog.developed > * { margin: 0 }
 dialog.album { width: min(1160px, 100vw - 24px); max-width: none; padding: 24px 28px 32px }
 dialog > header { display: flex; flex-wrap: nowrap; justify-content: space-between; align-items: start }
 dialog > header h2 { font-size: 1.6rem }
+.damaged { font-weight: 600; color: var(--primary-text) }
 .album ul {
   display: grid;
   grid-template-columns: repeat(auto-fill, minmax(220px, 1fr));

@@ -1,25 +1,36 @@
 // The album, which the browser keeps between visits.
 import storage
-import ./rules/album { Album }
+import ./rules/album { Album, read_whole, salvage }
 import ./rules/photo { Shot }
 import ./rules/places { Place }
 
-// This area outlasts a browser that's killed.
-live saved = storage.slot("courtyard-album", Album(), area: :unsent)
+const album_key = "courtyard-album"
+
+// This area outlasts a browser that's killed. A slot sets aside a text that it can't read before
+// saving over it, so this one reads all or nothing, and a second reads a damaged text's good pages.
+live saved = storage.slot(album_key, Album(), from_text: read_whole, area: :unsent)
+live salvaged = storage.slot(album_key, Album(), from_text: salvage, area: :unsent)
 
 // Earlier versions of the page save here. It's only read.
-live earlier = storage.slot("courtyard-album", Album())
+live earlier = storage.slot(album_key, Album(), from_text: read_whole)
+live earlier_salvaged = storage.slot(album_key, Album(), from_text: salvage)
 
-pub live album = combined(@saved.value, @earlier.value)
+// The photographs that the next save takes in.
+live strays = combined(combined(@salvaged.value, @earlier.value), @earlier_salvaged.value)
+
+pub live album = combined(@saved.value, @strays)
 pub live tallies = @album.tallies()
+pub live is_damaged = @saved.is_unreadable or @earlier.is_unreadable
 
 pub fn stars_at(place: Place) -> Int { @tallies.get(place)?.stars() else 0 }
 
 // Returns true if it's the best so far.
 pub fn offer(place: Place, shot: Shot) -> Bool {
-  earlier_album = @earlier.value
+  // The change is made to the newest text, which a tab that was frozen hasn't heard of.
+  @salvaged.read_again()
+  others = @strays
   @saved.change(album => {
-    album.take_in(earlier_album)
+    album.take_in(others)
     album.offer(place, shot)
   })
 }

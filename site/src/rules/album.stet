@@ -46,16 +46,65 @@ pub fn Album.offer(edit self, place: Place, shot: Shot) -> Bool {
   true
 }
 
-// Offers each photograph in another album for its own page.
+// Each page ends with the better photograph of the two albums.
 pub fn Album.take_in(edit self, other: Album) {
-  claim every place, shot in other.best {
-    score(place, shot) <= 0
-      or (@best.get(place) is some(now) and score(place, now) >= score(place, shot))
-  }
-
+  claim every place, shot in other.best { @is_as_good_as(place, shot) }
   claim every place: Place {
     @best.get(place) == old @best.get(place) or @best.get(place) == other.best.get(place)
   }
 
-  for place, shot in other.best { _ = @offer(place, shot) }
+  for place, shot in other.best { @keep(place, shot) }
+}
+
+// A photograph that has been saved once takes a blank page, whatever it scores now.
+fn Album.keep(edit self, place: Place, shot: Shot) {
+  if @best.has(place) {
+    design = place.design()
+    if shot.photo.tally(design).score() <= @best[place].photo.tally(design).score() { return }
+  }
+
+  @best[place] = shot
+}
+
+spec fn Album.is_as_good_as(self, place: Place, shot: Shot) -> Bool {
+  @best.get(place) is some(kept) and score(place, kept) >= score(place, shot)
+}
+
+// Returns none unless all of the text can be read. Fields that a later version has added are
+// skipped, but a text with no list of pages is no album.
+pub fn read_whole(text: Str) -> Album? {
+  album = try json.try_decode<Album>(text)
+  if text.contains(`"best"`) { album } else { none }
+}
+
+// What can be read of a damaged text, or none if it isn't damaged.
+pub fn salvage(text: Str) -> Album? {
+  if read_whole(text) is none { album_of(pages_in(text)) } else { none }
+}
+
+fn album_of(pages: [(Place, Shot)]) -> Album {
+  claim every page in pages { result.is_as_good_as(page.0, page.1) }
+
+  var album = Album()
+  for done, page in pages {
+    invariant every earlier in pages[..done] { album.is_as_good_as(earlier.0, earlier.1) }
+
+    album.keep(page.0, page.1)
+  }
+
+  album
+}
+
+// A page is written in square brackets. Each pair of those is tried by itself, so that it doesn't
+// matter if the text around it isn't JSON.
+fn pages_in(text: Str) -> List<(Place, Shot)> {
+  var pages = List<(Place, Shot)>(), openings = List<Int>()
+  for at, byte in text.bytes {
+    if byte == '[' { openings.push(at) }
+    if byte == ']' and openings.pop() is some(start) {
+      if json.try_decode<(Place, Shot)>(text[start..=at]) is some(page) { pages.push(page) }
+    }
+  }
+
+  pages
 }

@@ -56,3 +56,30 @@ test "an album reads back as it was saved, unless a photograph has the wrong siz
   expect json.try_decode<Album>(too_small.replace("AAAA", "AAAA".repeat(cell_count / 3)))
     is not none
 }
+
+test "a damaged text gives up each page that the damage didn't touch" (
+  at: u32,
+  length: u8,
+  junk: Text,
+) {
+  shot = shot_scoring(500)
+  places = [Place.fish, :circle, :tea]
+  pages = places.map(place => json.encode((place, shot)))
+  text = `{"best":[` + pages.join(",") + "]}"
+
+  // Most of a page is its photograph, so the damage begins near an end of one.
+  edges = pages.map(page => text.find_bytes(page) else panic("it's there")) + [text.size]
+  from = (edges[Int(at) % 4] + Int(at) / 4 % 60 - 30).clamp(0, text.size)
+  to = if length == 255 { text.size } else { min(from + length, text.size) }
+  damaged = "{text[..from]}{junk}{text[to..]}"
+  album = read_whole(damaged) else salvage(damaged) else panic("one of them reads any text")
+  for number, place in places {
+    is_untouched = to <= edges[number] or from >= edges[number] + pages[number].size
+    if is_untouched { expect album.best.get(place) == shot }
+  }
+}
+
+test "of two pages for one courtyard, the better is salvaged" {
+  pages = each([10, 20], [20, 10]).map(score => (Place.circle, shot_scoring(score)))
+  expect salvage(`{"best":` + json.encode(pages) + "}")?.best.get(:circle) == shot_scoring(20)
+}

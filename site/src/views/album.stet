@@ -21,6 +21,9 @@ pub view AlbumDialog() {
         "{@stars} of {Place.all.size * star_percents.size} stars"
       }
     </DialogHeading>
+    if keepsakes.is_damaged {
+      <p class="damaged" role="status">"Some saved photographs couldn't be read."</p>
+    }
     <ul>
       for place in Place.all { <Leaf place={place}/> }
     </ul>
