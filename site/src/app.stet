@@ -21,7 +21,7 @@ claim never uses Reservoir.give except [Round.step]
 claim never uses Reservoir.soak_up except [Round.step]
 
 // Only these write to the browser's storage. What they write is only tested.
-claim never uses Storage.set except [keepsakes.offer, sounds.toggle]
+claim never uses Storage.set except [keepsakes.offer, sounds.save_setting]
 
 view Page() {
   <main class="game light" on.keydown={commands.hear(event)} on.mousedown={keep_focus(event)}>

@@ -12,9 +12,12 @@ data Speaker { context: AudioContext, noise: AudioBuffer, hiss: GainNode, pitch:
 var speaker: Speaker? = none
 
 pub fn toggle() {
-  @setting.set(not @is_on)
+  save_setting(not @is_on)
   wake()
 }
+
+// The page's claim about storage lets off all that this does, so it does nothing else.
+fn save_setting(is_on: Bool) { @setting.set(is_on) }
 
 // A browser allows sound only after a click or a key press, so those call this. If it still
 // refuses, the game goes on in silence.

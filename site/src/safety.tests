@@ -1,0 +1,95 @@
+// What a player does in passing costs them neither their album nor their painting.
+import test_tabs { BrowserTab, css, wait }
+import ./player { dab, figures_in, open_game }
+import ./rules/places { Place }
+import ./shots { shot_with, store_album }
+
+with test_tabs
+
+// All that can be done without asking for a new round, apart from painting.
+type Errand =
+  | sound_button
+  | sound_key
+  | photograph
+  | album
+  | help
+  | every_other_key
+  | pointer
+  | resize
+  | look_away
+
+fn run(tab: BrowserTab, errand: Errand) {
+  match errand {
+    :sound_button => tab.click("Sound")
+    :sound_key => tab.press("m")
+    :photograph => for button in ["Show how it was scored", "Save the picture"] {
+      tab.click("Take the photograph")
+      tab.click(button)
+      tab.click("Keep painting")
+    }
+    :album => {
+      tab.click("Album")
+      tab.click("Save Fish")
+      tab.click("Close")
+    }
+    :help => {
+      tab.click("Help")
+      tab.press("r")
+      tab.click("Close")
+    }
+    :every_other_key => {
+      letters = "abcdefghijklmnopqstuvwxyz0?".chars.map(letter => "{letter}")
+      for key in letters + ["left", "up", "space", "enter", "backspace", "ctrl+r", "tab"] {
+        tab.press(key)
+        tab.press("escape")
+      }
+    }
+    :pointer => {
+      tab.right_click(player.canvas())
+      tab.click(css("h1"))
+      tab.scroll_by(css(".score"), 0.0, 500.0)
+    }
+    :resize => for (width, height, ratio) in [(390, 800, 3.0), (800, 390, 1.0), (1920, 1080, 2.0)] {
+      tab.resize(width, height, pixel_ratio: ratio)
+      wait(400ms)
+    }
+    :look_away => {
+      tab.focus("Help")
+      tab.hide()
+      wait(1m)
+      tab.show()
+    }
+  }
+}
+
+test "pressing Sound leaves the fish in the album" {
+  tab = open_game()
+  store_album(tab, [(:fish, shot_with(:fish, 4000, 0))])
+  tab.click("Sound")
+  tab.reload()
+  tab.click("Album")
+  expect figures_in(tab, ".best") == [4000]
+}
+
+test "only a better photograph changes the saved album" {
+  set_time_limit(180s)
+  tab = open_game()
+  pages = Place.all.map(place => (place, shot_with(place, 3000, 0)))
+  store_album(tab, pages)
+  store_album(tab, pages[..2], area: :local)
+  saved = saved_albums(tab)
+  dab(tab, 285.0, 360.0)
+  for errand in Errand.all {
+    run(tab, errand)
+    expect (errand, saved_albums(tab) == saved) == (errand, true)
+  }
+
+  for button in ["Start over", "Cat", "Show me", "Take the brush"] { tab.click(button) }
+  tab.run_random_steps(20)
+  tab.reload()
+  expect saved_albums(tab) == saved
+}
+
+fn saved_albums(tab: BrowserTab) -> List<Text?> {
+  [tab.stored(:unsent, "courtyard-album"), tab.stored(:local, "courtyard-album")]
+}
