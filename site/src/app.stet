@@ -9,6 +9,7 @@ import ./sounds
 import ./views/album { AlbumDialog }
 import ./views/help { HelpDialog }
 import ./views/panel { Panel }
+import ./views/picker
 import ./views/print { PrintDialog }
 import ./views/prompt { Prompt }
 import ./views/stage { Stage }
@@ -23,7 +24,20 @@ claim never uses Reservoir.soak_up except [Round.step]
 // Only these write to the browser's storage. What they write is only tested.
 claim never uses Storage.set except [keepsakes.offer, sounds.save_setting]
 
+// No other shortcut wipes the painting.
+claim before commands.start_over() { commands.shortcut_for returned some(:start_over) }
+
 view Page() {
+  // A round is replaced only by a button or a shortcut that asks for a new one, or else by `press`,
+  // `hold` or `tick`, which claim that it was the gardener's.
+  claim never uses Round.new except [game.round, game.start_over, game.restart_gardener]
+  claim never uses game.start_over except [
+    picker.Picker, album.Leaf, print.Choices, panel.Actions, prompt.TakeBrush,
+    commands.start_over, game.press, game.hold,
+  ]
+
+  claim never uses game.restart_gardener except [panel.Actions, game.tick]
+
   <main class="game light" on.keydown={commands.hear(event)} on.mousedown={keep_focus(event)}>
     <header class="masthead"><h1>"Before the Courtyard Dries"</h1></header>
     <div class="stage"><Stage/><Prompt/></div>

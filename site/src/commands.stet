@@ -30,9 +30,12 @@ pub fn hear(event: KeyEvent) {
   shortcut = shortcut_for(edit @listener, event) else return
   match shortcut {
     :photograph => game.take_photo()
-    :start_over => game.start_over()
+    :start_over => start_over()
     :album => game.show(:album)
     :sound => sounds.toggle()
     :help => game.show(:help)
   }
 }
+
+// The page's claims let a shortcut begin a round only through this, and say when it may.
+fn start_over() { game.start_over() }

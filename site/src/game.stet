@@ -92,11 +92,15 @@ pub fn keep_painting() {
 }
 
 pub fn press(pointer: Int, target: Vector) {
+  claim before start_over() { @is_watching }
+
   if @is_watching { start_over() }
   @controls.press(pointer, target)
 }
 
 pub fn hold(key: Key) {
+  claim before start_over() { @is_watching }
+
   if @is_watching and key != :slow { start_over() }
   @controls.hold(key)
 }
@@ -123,6 +127,8 @@ pub fn advance(elapsed_ms: F64) {
 }
 
 fn tick() {
+  claim before restart_gardener() { @is_watching }
+
   if edit @gardener is some(gardener) {
     @round.step(gardener.next_hand(@round))
     if gardener.ticks_rested > admiring_ticks { restart_gardener() }

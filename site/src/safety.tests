@@ -93,3 +93,28 @@ test "only a better photograph changes the saved album" {
 fn saved_albums(tab: BrowserTab) -> List<Text?> {
   [tab.stored(:unsent, "courtyard-album"), tab.stored(:local, "courtyard-album")]
 }
+
+test "neither the sound's shortcut nor turning the screen wipes a dab" {
+  tab = open_game()
+  tab.resize(1366, 800)
+  dab(tab, 285.0, 360.0)
+  wet = figures_in(tab, ".sum")
+  expect 72 <= wet[0] <= 88
+  tab.press("m")
+  wait(500ms)
+  expect figures_in(tab, ".sum") == wet
+  tab.resize(390, 800)
+  wait(500ms)
+  expect figures_in(tab, ".sum") == wet
+}
+
+test "a painting outlasts everything but a new round" {
+  set_time_limit(180s)
+  tab = open_game()
+  store_album(tab, [(:fish, shot_with(:fish, 4000, 0))])
+  dab(tab, 285.0, 360.0)
+  wet = figures_in(tab, ".sum")
+  run(tab, each(Errand.all))
+  wait(400ms)
+  expect wet[0] > 60 and figures_in(tab, ".sum") == wet and tab.is_visible("386 ml")
+}
