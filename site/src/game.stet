@@ -74,6 +74,8 @@ fn restart_gardener() {
 
 // The gardener's work isn't the player's to keep.
 pub fn take_photo() {
+  claim never uses sounds.speaker except [sounds.audible]
+
   if @is_watching { return }
   shot = Shot { photo: @sight, ticks: @round.ticks }
   sounds.shutter(@tally.stars())
@@ -138,6 +140,8 @@ fn tick() {
 }
 
 fn tick_for_player() {
+  claim never uses sounds.speaker except [sounds.audible]
+
   was_dipping = @round.is_dipping()
   @round.step(@controls.next_hand())
   if @round.is_dipping() {

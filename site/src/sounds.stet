@@ -52,7 +52,10 @@ fn white_noise(context: AudioContext) -> AudioBuffer {
   buffer
 }
 
+// Each sound gets the speaker from here, as its callers in game.stet claim.
 fn audible() -> Speaker? {
+  claim result is none or @is_on
+
   if @is_on { @speaker } else { none }
 }
 
