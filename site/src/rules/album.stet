@@ -95,12 +95,17 @@ fn album_of(pages: [(Place, Shot)]) -> Album {
   album
 }
 
+// A page has no lists inside it, though a later version's might. To try every pair of brackets,
+// however many it encloses, could hang the page.
+const deepest_page = 8
+
 // A page is written in square brackets. Each pair of those is tried by itself, so that it doesn't
 // matter if the text around it isn't JSON.
 fn pages_in(text: Str) -> List<(Place, Shot)> {
   var pages = List<(Place, Shot)>(), openings = List<Int>()
   for at, byte in text.bytes {
     if byte == '[' { openings.push(at) }
+    if openings.size > deepest_page { _ = openings.remove(0) }
     if byte == ']' and openings.pop() is some(start) {
       if json.try_decode<(Place, Shot)>(text[start..=at]) is some(page) { pages.push(page) }
     }

@@ -223,3 +223,10 @@ test "each unreadable text is set aside, even if storage was full at first" {
   kept = tab.stored_keys(:unsent).filter_map(key => tab.stored(:unsent, key))
   expect texts.all(text => kept.has(text))
 }
+
+test "a megabyte of nested brackets doesn't hang the page, or hide a later version's fish" {
+  fish = good_fish().replace(`"ticks"`, `"path":[[1,2],[3,4]],"ticks"`)
+  brackets = "[".repeat(500_000) + "]".repeat(500_000)
+  tab = open_album_saved_as(album_text([brackets, fish]), :unsent)
+  expect figures_in(tab, ".best") == [4000] and tab.is_visible(apology)
+}
