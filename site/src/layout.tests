@@ -187,3 +187,18 @@ test "no prompt covers a design or a bucket, or moves the courtyard, in a window
   player.dab(tab, 500.0, 360.0)
   expect tab.count(css(".prompt")) == 0 and tab.bounding_box(canvas()) == courtyard
 }
+
+test "a press that takes the brush paints, unless it scrolls the ground from under the finger" {
+  tab = test_tabs.open_tab("/")
+  tab.set_frame_rate(5)
+  tab.resize(390, 664)
+  distance = each(100.0, 0.0)
+  tab.scroll_by(css(".score"), 0.0, distance)
+  wait(400ms)
+  tab.finger_down(canvas(), 110.0, 150.0)
+  wait(1s)
+  tab.finger_move(canvas(), 110.0, 170.0 - distance)
+  wait(1s)
+  expect_ready_to_paint(tab, 390, 664)
+  expect tab.is_enabled("Take the photograph") and tab.is_visible("400 ml") == (distance > 0.0)
+}
