@@ -28,12 +28,11 @@ claim never uses Storage.set except [keepsakes.offer, sounds.save_setting]
 claim before commands.start_over() { commands.shortcut_for returned some(:start_over) }
 
 view Page() {
-  // A round is replaced only by a button or a shortcut that asks for a new one, or else by `press`,
-  // `hold` or `tick`, which claim that it was the gardener's.
+  // A round is replaced only by a button or a shortcut that asks for a new one, or else by
+  // `take_brush` or `tick`, which claim that it was the gardener's.
   claim never uses Round.new except [game.round, game.start_over, game.restart_gardener]
   claim never uses game.start_over except [
-    picker.Picker, album.Leaf, print.Choices, panel.Actions, prompt.TakeBrush,
-    commands.start_over, game.press, game.hold,
+    picker.Picker, album.Leaf, print.Choices, panel.Actions, commands.start_over, game.take_brush,
   ]
 
   claim never uses game.restart_gardener except [panel.Actions, game.tick]

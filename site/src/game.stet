@@ -93,17 +93,19 @@ pub fn keep_painting() {
   Window.focus("courtyard")
 }
 
-pub fn press(pointer: Int, target: Vector) {
+pub fn take_brush() {
   claim before start_over() { @is_watching }
 
   if @is_watching { start_over() }
+}
+
+pub fn press(pointer: Int, target: Vector) {
+  take_brush()
   @controls.press(pointer, target)
 }
 
 pub fn hold(key: Key) {
-  claim before start_over() { @is_watching }
-
-  if @is_watching and key != :slow { start_over() }
+  if key != :slow { take_brush() }
   @controls.hold(key)
 }
 

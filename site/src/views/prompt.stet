@@ -18,7 +18,7 @@ pub view Prompt() {
 }
 
 view TakeBrush() {
-  <button class="primary" on.click={game.start_over()}>
+  <button class="primary" on.click={game.take_brush()}>
     <Icon name={icons.brush}/>"Take the brush"
   </button>
 }

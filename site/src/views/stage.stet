@@ -19,7 +19,7 @@ pub view Stage() {
     tabindex="0"
     autofocus
     aria-label="The courtyard, with a design in chalk: {game.place.title}"
-    on.pointerdown={if event.button == 0 { game.press(event.id, ground_under(event)) }}
+    on.pointerdown={if event.button == 0 { press(event) }}
     on.mousedown={event.stop_propagation()}
     on.pointermove={game.point(event.id, ground_under(event))}
     on.pointerup={game.lift(event.id)}
@@ -30,6 +30,15 @@ pub view Stage() {
     on.contextmenu.prevent={}
     on.mount={await animate(element)}
   ></canvas>
+}
+
+// A new round scrolls the page back, so a stroke that began with it wouldn't be where it was aimed.
+fn press(event: PointerEvent) {
+  if game.is_watching and window.scroll_y > 0.0 {
+    game.take_brush()
+  } else {
+    game.press(event.id, ground_under(event))
+  }
 }
 
 fn hold_key(event: KeyEvent) {
