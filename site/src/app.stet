@@ -32,7 +32,12 @@ view Page() {
   // `take_brush` or `tick`, which claim that it was the gardener's.
   claim never uses Round.new except [game.round, game.start_over, game.restart_gardener]
   claim never uses game.start_over except [
-    picker.Picker, album.Leaf, print.Choices, panel.Actions, commands.start_over, game.take_brush,
+    picker.Picker,
+    album.Leaf,
+    print.Choices,
+    panel.Actions,
+    commands.start_over,
+    game.take_brush,
   ]
 
   claim never uses game.restart_gardener except [panel.Actions, game.tick]

@@ -1,5 +1,5 @@
 // Steps that the page's tests share. Places are in the courtyard's own units.
-import test_tabs { BrowserTab, css, open_tab, wait }
+import test_tabs { BrowserTab, TestFile, css, open_tab, wait }
 
 // Few frames make for quick tests, and the game runs the same ticks whatever the rate.
 pub fn open_game() -> BrowserTab {
@@ -58,4 +58,18 @@ pub fn paint_circle(tab: BrowserTab, degrees: Int = 335) {
   }
 
   tab.pointer_up()
+}
+
+// The browser encodes a picture in real time, and one wait on the test's clock may take next to
+// none of that. So this waits many times, to give a busy machine long enough.
+pub fn download_by(tab: BrowserTab, button: Str) -> TestFile {
+  earlier = tab.downloads().size
+  tab.click(button)
+  for _ in 0..500 {
+    if tab.downloads().size > earlier { break }
+    wait(5s)
+  }
+
+  expect tab.downloads().size == earlier + 1
+  tab.downloads()[earlier]
 }

@@ -1,17 +1,12 @@
-import test_tabs { BrowserTab, TestColor, becomes_true }
+import test_tabs { BrowserTab, TestColor }
 import ../picture { Picture, read_png }
-import ../player { dab, open_game }
+import ../player { dab, download_by, open_game }
 import ../rules/courtyard { bucket_radius }
 import ../rules/grid { Cell }
 import ../rules/vector { Vector, at }
 import ../shots { cells_below, open_album, shot_of, shot_with, store_album }
 
-fn saved_by(tab: BrowserTab, button: Str) -> Picture {
-  earlier = tab.downloads().size
-  tab.click(button)
-  expect becomes_true(5s, () => tab.downloads().size > earlier)
-  read_png(tab.downloads()[earlier].body)
-}
+fn saved_by(tab: BrowserTab, button: Str) -> Picture { read_png(download_by(tab, button).body) }
 
 // The courtyard begins 42 pixels into the card, and has three pixels for every two units.
 fn color_over(picture: Picture, point: Vector) -> TestColor {

@@ -26,8 +26,7 @@ test "the album keeps the best photograph, through a worse one and a reload" {
   expect tab.name_of(css("[aria-label=Fish] .stars")) == "0 of 3 stars"
   tab.click("Album")
   expect tab.is_visible("1 of 24 stars") and figures_in(tab, ".best") == [best]
-  tab.click("Save Circle")
-  expect test_tabs.becomes_true(5s, () => tab.downloads().size == 1)
+  expect player.download_by(tab, "Save Circle").name == "courtyard-circle.png"
 }
 
 test "two tabs add to the same album" {

@@ -70,10 +70,8 @@ test "a well-painted circle earns three stars, can be saved, and leads on to the
   paint_circle(tab)
   tab.click("Take the photograph")
   expect tab.name_of(css("dialog .stars")) == "3 of 3 stars"
-  tab.click("Save the picture")
-  expect test_tabs.becomes_true(5s, () => tab.downloads().size == 1)
-  expect tab.downloads()[0].name == "courtyard-circle.png"
-  expect tab.downloads()[0].body[1..4] == "PNG".bytes
+  picture = player.download_by(tab, "Save the picture")
+  expect picture.name == "courtyard-circle.png" and picture.body[1..4] == "PNG".bytes
   tab.click("Next: Fish")
   expect tab.texts(css(".place h2")) == ["Fish 7:15"]
 }
