@@ -92,6 +92,13 @@ pub fn Design.new(strokes: [Stroke]) -> Design {
   Design { strokes, covers }
 }
 
+// A design whose cells have been worked out by another rule.
+pub fn Design.covering(covers: [Bool], strokes: [Stroke]) -> Design {
+  require covers.size == cell_count
+
+  Design { strokes, covers }
+}
+
 fn cover_around(edit covers: [Bool], point: Vector) {
   (left, right) = span(point.x, columns)
   (top, bottom) = span(point.y, rows)
