@@ -2,6 +2,8 @@
 import ./brush { Hand }
 import ./chalk { Chalk }
 import ./chalking { Chalking }
+import ./own_design { OwnDesign }
+import ./places { Place }
 import ./spot { Spot }
 import ./vector { at }
 
@@ -30,4 +32,13 @@ pub fn scribbled(scribbles: [Scribble]) -> Chalking {
 
     places
   }))
+}
+
+pub fn designed(name: Str, drags: [List<(Int, Int)>], place: Place = :circle) -> OwnDesign {
+  OwnDesign.named(place, name, chalked(drags)) else panic("that's too few cells")
+}
+
+// A level line, 400 units long.
+pub fn line_at(y: Int, name: Str = "Line", place: Place = :circle) -> OwnDesign {
+  designed(name, [[(300, y), (700, y)]], place: place)
 }
