@@ -108,9 +108,11 @@ h1, h2, h3 { font-family: var(--font-heading); font-weight: 600; color: var(--in
 }
 
 .place { padding-top: 12px; border-top: 1px solid var(--track) }
-.place h2 { font-size: 1.3rem }
+.place h2 { font-size: 1.3rem; overflow-wrap: anywhere }
 .place small { font: 500 0.8rem var(--font-sans); color: var(--primary-text) }
 .place p { min-height: 3lh; font-size: 0.875rem; line-height: 1.4; color: var(--ink) }
+
+.notice { order: -3; margin: 0; font-size: 0.875rem; font-weight: 600; line-height: 1.3; color: var(--primary-text) }
 
 .bar { position: relative; height: 6px; border-radius: 5px; background: var(--track) }
 .level { height: 100%; border-radius: inherit; background: var(--ink) }
@@ -211,7 +213,7 @@ dialog.developed {
 dialog.developed > * { margin: 0 }
 .print { padding: 2.5% 2.5% 0; background: #fffdf7; box-shadow: 0 4px 18px #4a361645; rotate: -1.2deg }
 .print canvas { display: block; width: 100%; aspect-ratio: 4 / 3 }
-.print figcaption { margin: 0; padding: 0.6em 0.2em; font: italic 1.15rem var(--font-heading); color: var(--ink) }
+.print figcaption { margin: 0; padding: 0.6em 0.2em; font: italic 1.15rem var(--font-heading); color: var(--ink); overflow-wrap: anywhere }
 
 @media (prefers-reduced-motion: no-preference) {
   dialog.developed::backdrop { animation: flash 0.5s ease-out }

@@ -1,10 +1,12 @@
 // The page: the courtyard, and a panel beside it.
+import router
 import ./commands
 import ./game
 import ./keepsakes
 import ./rules/paving { Paving }
 import ./rules/reservoir { Reservoir }
 import ./rules/round { Round }
+import ./sharing
 import ./sounds
 import ./views/album { AlbumDialog }
 import ./views/help { HelpDialog }
@@ -28,7 +30,7 @@ claim never uses Storage.set except [keepsakes.offer, sounds.save_setting]
 claim before commands.start_over() { commands.shortcut_for returned some(:start_over) }
 
 view Page() {
-  // A round is replaced only by a button or a shortcut that asks for a new one, or else by
+  // A round is replaced only by a button, a shortcut or a link that asks for a new one, or else by
   // `take_brush` or `tick`, which claim that it was the gardener's.
   claim never uses Round.new except [game.round, game.start_over, game.restart_gardener]
   claim never uses game.start_over except [
@@ -38,9 +40,16 @@ view Page() {
     panel.Actions,
     commands.start_over,
     game.take_brush,
+    sharing.open_link,
   ]
 
   claim never uses game.restart_gardener except [panel.Actions, game.tick]
+
+  task open_links {
+    restart on router.url
+
+    sharing.open_link()
+  }
 
   <main class="game light" on.keydown={commands.hear(event)} on.mousedown={keep_focus(event)}>
     <header class="masthead"><h1>"Before the Courtyard Dries"</h1></header>
@@ -48,7 +57,7 @@ view Page() {
     <Panel/>
     match game.overlay {
       some(:photograph(shot, is_best)) => <PrintDialog
-        place={game.place}
+        subject={game.subject}
         shot={shot}
         is_best={is_best}
       />

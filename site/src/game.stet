@@ -4,9 +4,9 @@ import ./keepsakes
 import ./rules/brush { ticks_per_second }
 import ./rules/gardener { Gardener }
 import ./rules/photo { Photo, Shot }
-import ./rules/places { Place }
 import ./rules/reservoir { top_speed }
 import ./rules/round { Round }
+import ./rules/subject { Subject }
 import ./rules/vector { Vector }
 import ./sounds
 
@@ -20,19 +20,22 @@ const admiring_ticks = 9 * ticks_per_second
 
 pub type Overlay = photograph(shot: Shot, is_best: Bool) | album | help
 
-pub var place = Place.circle
-pub var round = Round(@place.courtyard())
+pub var subject = Subject.given(:circle)
+pub var round = Round(@subject.courtyard())
 
 // Time stands still while there's a dialog over the courtyard.
 pub var overlay: Overlay? = none
 var controls = Controls(@round.brush.head)
 
 // The gardener has the brush until the player takes it.
-var gardener: Gardener? = Gardener(@round.courtyard.design.strokes)
+var gardener: Gardener? = @subject.gardener()
 pub live is_watching = @gardener is not none
 
 // Whether the player has put the brush down since the page opened.
 pub var has_painted = false
+
+// Whether a link has been refused since the player last chose what to paint.
+pub var has_bad_link = false
 
 // The time that has passed and hasn't yet made up a tick.
 var spare_ms = 0.0
@@ -41,14 +44,23 @@ var spare_ms = 0.0
 pub live sight = Photo.of(@round.paving)
 pub live tally = @sight.tally(@round.courtyard.design)
 
-pub fn go_to(place: Place) {
-  @place = place
+// The cells to show in chalk, unless the design is the courtyard's own.
+pub live own_cells: List<Bool>? = if @subject is :own(own) { own.design().covers } else { none }
+
+pub fn go_to(subject: Subject) {
+  @subject = subject
+  @has_bad_link = false
   start_over()
+}
+
+pub fn refuse_link() {
+  @has_bad_link = true
+  turn_to_courtyard()
 }
 
 pub fn start_over() {
   turn_to_courtyard()
-  @round = Round(@place.courtyard())
+  @round = Round(@subject.courtyard())
   @controls = Controls(@round.brush.head)
   @gardener = none
   sounds.wake()
@@ -68,8 +80,8 @@ fn turn_to_courtyard() {
 }
 
 fn restart_gardener() {
-  @round = Round(@place.courtyard())
-  @gardener = Gardener(@round.courtyard.design.strokes)
+  @round = Round(@subject.courtyard())
+  @gardener = @subject.gardener()
 }
 
 // The gardener's work isn't the player's to keep.
@@ -79,7 +91,7 @@ pub fn take_photo() {
   if @is_watching { return }
   shot = Shot { photo: @sight, ticks: @round.ticks }
   sounds.shutter(@tally.stars())
-  show(:photograph(shot, keepsakes.offer(@place, shot)))
+  show(:photograph(shot, @subject is :given(place) and keepsakes.offer(place, shot)))
 }
 
 pub fn show(overlay: Overlay) {
@@ -93,10 +105,11 @@ pub fn keep_painting() {
   Window.focus("courtyard")
 }
 
+// A round that a link begins has had no press yet, and a browser allows no sound before one.
 pub fn take_brush() {
   claim before start_over() { @is_watching }
 
-  if @is_watching { start_over() }
+  if @is_watching { start_over() } else { sounds.wake() }
 }
 
 pub fn press(pointer: Int, target: Vector) {

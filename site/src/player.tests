@@ -1,5 +1,7 @@
 // Steps that the page's tests share. Places are in the courtyard's own units.
 import test_tabs { BrowserTab, TestFile, css, open_tab, wait }
+import ./rules/link
+import ./rules/own_design { OwnDesign }
 
 // Few frames make for quick tests, and the game runs the same ticks whatever the rate.
 pub fn open_game() -> BrowserTab {
@@ -8,6 +10,16 @@ pub fn open_game() -> BrowserTab {
   tab.click("Take the brush")
   tab
 }
+
+pub fn address_of(own: OwnDesign) -> Text { "/#{link.write(own)}" }
+
+pub fn open_design(own: OwnDesign, browser: Str = "tab") -> BrowserTab {
+  tab = open_tab(address_of(own), browser: browser)
+  tab.set_frame_rate(5)
+  tab
+}
+
+pub fn title_of(tab: BrowserTab) -> Text { tab.texts(css(".place h2")).join("") }
 
 pub fn canvas() -> Text { css("#courtyard") }
 
@@ -57,6 +69,20 @@ pub fn paint_circle(tab: BrowserTab, degrees: Int = 335) {
     wait(200ms)
   }
 
+  tab.pointer_up()
+}
+
+// Paints from (300, y) to (700, y), at 250 units a second.
+pub fn paint_line(tab: BrowserTab, y: F64) {
+  move_to(tab, 300.0, y)
+  wait(1s)
+  tab.pointer_down()
+  for x in 350..=700 by 50 {
+    move_to(tab, F64(x), y)
+    wait(200ms)
+  }
+
+  wait(200ms)
   tab.pointer_up()
 }
 

@@ -25,6 +25,7 @@ pub action wake() {
   overlap if running
 
   if not @is_on or not window.supports("AudioContext") { return }
+  if window.supports("UserActivation") and not navigator.user_activation.has_been_active { return }
   if @speaker is none { @speaker = new_speaker() }
   if @speaker is some(output) {
     await output.context.resume() catch _ {}

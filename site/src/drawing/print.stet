@@ -4,7 +4,7 @@ import ../rules/courtyard { Courtyard }
 import ../rules/design { Design }
 import ../rules/grid { cell_count, columns, rows }
 import ../rules/photo { Photo, Shot }
-import ../rules/places { Place }
+import ../rules/subject { Subject }
 import ./pen { Pen, new_layer, pen_for }
 import ./scene { Scene }
 
@@ -41,24 +41,30 @@ const file_scale = 1.5
 const border = 28.0
 const caption_height = 84.0
 
-fn caption(place: Place, shot: Shot) -> Text {
-  tally = shot.photo.tally(place.design())
-  "{place.title}: {tally.written_score()} of {tally.design_size.with_commas()}"
+// A caption that's wider than this is squeezed, so that it stays clear of the game's name.
+const caption_width = 630.0
+
+fn caption(subject: Subject, shot: Shot) -> Text {
+  tally = shot.photo.tally(subject.design())
+
+  // These marks keep a name that's written from right to left from taking the score with it.
+  title = if subject is :own(own) { "\u{2068}{own.name}\u{2069}" } else { subject.title() }
+  "{title}: {tally.written_score()} of {tally.design_size.with_commas()}"
 }
 
 // The print on a white card, with a caption under it.
-pub fn mounted(place: Place, shot: Shot) -> HTMLCanvasElement {
+pub fn mounted(subject: Subject, shot: Shot) -> HTMLCanvasElement {
   // A test can see that there's writing, but can't read it.
-  claim write(text: caption(place, shot)) called
+  claim write(text: caption(subject, shot)) called
 
   picture = new_layer(file_scale)
-  draw_print(picture, place.courtyard(), shot, file_scale)
+  draw_print(picture, subject.courtyard(), shot, file_scale)
   (width, height) = (grid.width + 2.0 * border, grid.height + border + caption_height)
   card = pen_for(document.create_element("canvas"), file_scale, width: width, height: height)
   card.fill_style = "#fffdf7"
   card.fill_rect(0, 0, width, height)
   card.draw_image(picture.canvas, border, border, grid.width, grid.height)
-  write(card, caption(place, shot), border, height - 34.0)
+  write(card, caption(subject, shot), border, height - 34.0)
   card.text_align = :right
   write(card, "Before the Courtyard Dries", width - border, height - 34.0)
   card.canvas
@@ -67,5 +73,5 @@ pub fn mounted(place: Place, shot: Shot) -> HTMLCanvasElement {
 fn write(card: Pen, text: Str, x: F64, y: F64) {
   card.fill_style = "#22303f"
   card.font = "italic 26px Palatino, Georgia, serif"
-  card.fill_text(text, x, y)
+  card.fill_text(text, x, y, max_width: caption_width)
 }

@@ -2,7 +2,9 @@ import test_tabs { BrowserTab, TestColor }
 import ../picture { Picture, read_png }
 import ../player { dab, download_by, open_game }
 import ../rules/courtyard { bucket_radius }
+import ../rules/drags { line_at }
 import ../rules/grid { Cell }
+import ../rules/places { Place }
 import ../rules/vector { Vector, at }
 import ../shots { cells_below, open_album, shot_of, shot_with, store_album }
 
@@ -27,9 +29,11 @@ fn caption_of(picture: Picture) -> List<u8> {
 }
 
 test "a caption has the courtyard's name, the score and the design's size" {
-  expect caption(:circle, shot_with(:circle, 1500, 20)) == "Circle: 1,480 of 3,699"
-  expect caption(:fish, shot_with(:fish, 3, 10)) == "Fish: −7 of 5,632"
-  expect caption(:tea, shot_of([])) == "Tea: 0 of 6,997"
+  expect caption(:given(:circle), shot_with(:circle, 1500, 20)) == "Circle: 1,480 of 3,699"
+  expect caption(:given(:fish), shot_with(:fish, 3, 10)) == "Fish: −7 of 5,632"
+  expect caption(:given(:tea), shot_of([])) == "Tea: 0 of 6,997"
+  pram = line_at(360, name: "Pram 永 <b>")
+  expect caption(:own(pram), shot_of([90 * 240 + 100])) == "\u{2068}Pram 永 <b>\u{2069}: 1 of 1,312"
 }
 
 test "a saved picture's caption changes with the score, and only with that" with test_tabs {

@@ -3,6 +3,7 @@ import browser
 import ../rules/courtyard { Courtyard }
 import ../rules/photo { Photo }
 import ./bucket
+import ./cells
 import ./garden
 import ./pen { Pen, new_layer, show_layer }
 import ./shade
@@ -10,7 +11,14 @@ import ./stones
 import ./water { WaterLayer }
 
 // The layers are drawn once for a courtyard, except for the water's.
-pub type Scene { courtyard: Courtyard, ground: Pen, shadows: Pen, plants: Pen, water: WaterLayer }
+pub type Scene {
+  courtyard: Courtyard,
+  ground: Pen,
+  shadows: Pen,
+  plants: Pen,
+  own_chalk: Pen? = none,
+  water: WaterLayer,
+}
 
 pub fn Scene.new(courtyard: Courtyard, scale: F64, has_chalk: Bool) -> Scene {
   ground = new_layer(scale)
@@ -27,6 +35,9 @@ pub fn Scene.new(courtyard: Courtyard, scale: F64, has_chalk: Bool) -> Scene {
   }
 }
 
+// A player's design may run into a corner, so its chalk goes over the plants.
+pub fn Scene.chalk_cells(edit self, covers: [Bool]) { @own_chalk = cells.chalk_layer(covers) }
+
 // Every wet cell counts in the score, so the water goes over anything that could hide it.
 pub fn Scene.draw(self, pen: Pen, sight: Photo, seconds: F64) {
   show_layer(pen, @ground)
@@ -34,6 +45,7 @@ pub fn Scene.draw(self, pen: Pen, sight: Photo, seconds: F64) {
   show_layer(pen, @shadows, opacity: 0.2)
   bucket.draw_bucket(pen, @courtyard.bucket)
   show_layer(pen, @plants)
+  if @own_chalk is some(chalk) { show_layer(pen, chalk) }
   @water.draw(pen, sight)
   if @courtyard.light.has_cloud { shade.draw_cloud(pen, seconds) }
 }

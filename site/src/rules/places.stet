@@ -38,8 +38,13 @@ pub fn Place.courtyard(self) -> Courtyard {
   claim identical(result.design, @design()) and identical(result.bucket, @bucket)
   claim result.light.strength == @sun
 
+  @courtyard_with(@design())
+}
+
+// The same stones, light and bucket, with any design on them.
+pub fn Place.courtyard_with(self, design: Design) -> Courtyard {
   light = Light { strength: @sun, shadows: @shadows(), has_cloud: self == :umbrella }
-  Courtyard(masonry.lay(Int(self)), light, @bucket, @design())
+  Courtyard(masonry.lay(Int(self)), light, @bucket, design)
 }
 
 pub fn Place.design(self) -> Design { Design(@strokes()) }

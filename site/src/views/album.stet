@@ -32,9 +32,9 @@ pub view AlbumDialog() {
 
 view Leaf(place: Place) {
   <li class="print">
-    <button class="plain" aria-label="Paint {place.title}" on.click={game.go_to(place)}>
+    <button class="plain" aria-label="Paint {place.title}" on.click={game.go_to(:given(place))}>
       if keepsakes.album.best.get(place) is some(shot) {
-        <Print place={place} shot={shot} scale={0.5}/>
+        <Print subject={:given(place)} shot={shot} scale={0.5}/>
       } else {
         <span class="blank"><Sketch place={place}/></span>
       }
@@ -48,7 +48,7 @@ view Leaf(place: Place) {
       <button
         class="ghost icon small"
         aria-label="Save {place.title}"
-        on.click={print.save(place, shot)}
+        on.click={print.save(:given(place), shot)}
       >
         <Icon name={icons.download}/>
       </button>

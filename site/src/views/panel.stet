@@ -3,20 +3,34 @@ import icons { Icon }
 import ../game
 import ../sounds
 import ./gauges { Conditions, Score }
+import ./notice { Notice }
 import ./picker { Picker }
 
 pub view Panel() {
   <aside id="panel" class="panel">
-    <hgroup class="place">
-      <h2>{game.place.title} " " <small>{game.place.hour}</small></h2>
-      <p>{game.place.advice()}</p>
-    </hgroup>
+    <Notice/>
+    <Title/>
     <Score tally={game.tally}/>
     <Conditions/>
     <Actions/>
     <Picker/>
     <Tools/>
   </aside>
+}
+
+view Title() {
+  <hgroup class="place">
+    match game.subject {
+      :given(place) => {
+        <h2>{place.title} " " <small>{place.hour}</small></h2>
+        <p>{place.advice()}</p>
+      }
+      :own(own) => {
+        <h2><bdi>{own.name}</bdi></h2>
+        <p>"This was chalked in {own.place.title}'s courtyard, at {own.place.hour}."</p>
+      }
+    }
+  </hgroup>
 }
 
 view Actions() {

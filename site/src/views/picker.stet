@@ -11,8 +11,8 @@ pub view Picker() {
       <button
         class="plain"
         aria-label={place.title}
-        aria-pressed={game.place == place}
-        on.click={game.go_to(place)}
+        aria-pressed={game.subject == :given(place)}
+        on.click={game.go_to(:given(place))}
       >
         <Sketch place={place}/>
         <Stars count={keepsakes.stars_at(place)}/>

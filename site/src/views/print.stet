@@ -1,22 +1,28 @@
 // The photograph that has just been taken, and what it scored.
 import browser
 import icons { Icon }
+import unicode
 import ../drawing/pen { pen_for }
 import ../drawing/print { draw_marking, draw_print, mounted }
 import ../game
 import ../rules/photo { Shot, Tally, star_percents }
-import ../rules/places { Place }
+import ../rules/subject { Subject }
 import ./modal { Modal }
 import ./stars { Stars }
 
-pub view PrintDialog(place: Place, shot: Shot, is_best: Bool) {
+pub view PrintDialog(subject: Subject, shot: Shot, is_best: Bool) {
   var is_marked = false
-  live tally = shot.photo.tally(place.design())
+  live tally = shot.photo.tally(subject.design())
 
   <Modal class="developed light" aria-label="Your photograph">
     <figure class="print">
-      <Print place={place} shot={shot} is_marked={@is_marked} scale={1.5}/>
-      <figcaption>"{place.title}, {place.hour}"</figcaption>
+      <Print subject={subject} shot={shot} is_marked={@is_marked} scale={1.5}/>
+      <figcaption>
+        match subject {
+          :given(place) => "{place.title}, {place.hour}"
+          :own(own) => <bdi>{own.name}</bdi>
+        }
+      </figcaption>
     </figure>
     <div class="result">
       <div class="row">
@@ -30,19 +36,19 @@ pub view PrintDialog(place: Place, shot: Shot, is_best: Bool) {
         <input type="checkbox" role="switch" checked={edit @is_marked}/>
         "Show how it was scored"
       </label>
-      <Choices place={place} has_star={@tally.stars() > 0} on.save={save(place, shot)}/>
+      <Choices subject={subject} has_star={@tally.stars() > 0} on.save={save(subject, shot)}/>
     </div>
   </Modal>
 }
 
-pub view Print(place: Place, shot: Shot, scale: F64, is_marked: Bool = false) {
+pub view Print(subject: Subject, shot: Shot, scale: F64, is_marked: Bool = false) {
   <canvas
     key={(is_marked, copy shot)}
     role="img"
-    aria-label="{place.title}, painted in water and seen from the balcony"
+    aria-label="{subject.title()}, painted in water and seen from the balcony"
     on.mount={
       pen = pen_for(element, scale)
-      courtyard = place.courtyard()
+      courtyard = subject.courtyard()
       draw_print(pen, courtyard, shot, scale)
       if is_marked { draw_marking(pen, shot.photo, courtyard.design) }
     }
@@ -62,12 +68,13 @@ view Reckoning(tally: Tally, is_marked: Bool) {
 }
 
 // The main button leads on once there's a star, and otherwise to another try.
-view Choices(place: Place, has_star: Bool, on.save) {
-  leads_on = has_star and place.next() is not none
+view Choices(subject: Subject, has_star: Bool, on.save) {
+  following = if subject is :given(place) { place.next() } else { none }
+  leads_on = has_star and following is not none
 
   <div class="choices">
-    if place.next() is some(next) {
-      <button class.primary={leads_on} autofocus={leads_on} on.click={game.go_to(next)}>
+    if following is some(next) {
+      <button class.primary={leads_on} autofocus={leads_on} on.click={game.go_to(:given(next))}>
         "Next: {next.title}"<Icon name={icons.arrow_right}/>
       </button>
     }
@@ -97,10 +104,16 @@ fn next_star(tally: Tally) -> Text {
   "The next star is at {tally.score_for(percent).with_commas()}."
 }
 
-pub action save(place: Place, shot: Shot) {
-  skip if running for place
+pub action save(subject: Subject, shot: Shot) {
+  skip if running for subject
 
   picture =
-    await mounted(place, shot).blob("image/png") else panic("the browser couldn't make a picture")
-  Files.download(File([picture], "courtyard-{place.name}.png", type: "image/png"))
+    await mounted(subject, shot).blob("image/png") else panic("the browser couldn't make a picture")
+  Files.download(File([picture], "courtyard-{file_name(subject)}.png", type: "image/png"))
+}
+
+fn file_name(subject: Subject) -> Text {
+  words = unicode.split_where(subject.title(), c => not unicode.is_word_char(c))
+  name = words.filter(word => not word.is_empty()).join("-").lower_ascii()
+  if name.is_empty() { "design" } else { name }
 }

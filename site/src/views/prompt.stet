@@ -3,7 +3,7 @@ import icons { Icon }
 import ../game
 
 pub view Prompt() {
-  if game.is_watching and game.place == :circle {
+  if game.is_watching and game.subject == :given(:circle) {
     // This one fits inside the circle, so the gardener paints round it.
     <div class="welcome">
       <h2>"Paint with water."<br/>"Beat the sun."</h2>

@@ -14,11 +14,11 @@ import ../rules/vector { Vector, at }
 pub view Stage() {
   <canvas
     id="courtyard"
-    key={game.place}
+    key={game.subject}
     role="application"
     tabindex="0"
     autofocus
-    aria-label="The courtyard, with a design in chalk: {game.place.title}"
+    aria-label="The courtyard, with a design in chalk: {game.subject.title()}"
     on.pointerdown={if event.button == 0 { press(event) }}
     on.mousedown={event.stop_propagation()}
     on.pointermove={game.point(event.id, ground_under(event))}
@@ -55,7 +55,8 @@ fn animate(canvas: HTMLCanvasElement) {
   loop {
     scale = scale_for(canvas)
     pen = pen_for(canvas, scale)
-    scene = Scene(game.round.courtyard, scale, has_chalk: true)
+    var scene = Scene(game.round.courtyard, scale, has_chalk: game.own_cells is none)
+    if game.own_cells is some(covers) { scene.chalk_cells(covers) }
     draw(pen, scene)
     var last_frame = await Window.next_frame()
     while scale_for(canvas) == scale {

@@ -1,0 +1,91 @@
+import test_tabs { BrowserTab, css, open_tab, wait }
+import ./player {
+  address_of, dab, figures_in, looks_wet, open_design, open_game, paint_line, redness_at, title_of,
+}
+import ./rules/drags { designed, line_at }
+
+with test_tabs
+
+const refusal = "That link couldn't be read."
+
+test "a link begins a round of its design, which is scored, titled and saved as any other" {
+  set_time_limit(120s)
+  tab = open_design(line_at(360, name: "Pram 永 <b>"))
+  expect title_of(tab) == "Pram 永 <b>" and figures_in(tab, ".total") == [0, 1312]
+  expect tab.address() == "/" and not tab.is_visible(refusal)
+  expect tab.count(css(".picker [aria-pressed=true]")) == 0
+  paint_line(tab, 360.0)
+  tab.click("Take the photograph")
+  expect tab.name_of(css("dialog .stars")) == "3 of 3 stars"
+  expect tab.texts(css("figcaption")) == ["Pram 永 <b>"]
+  expect player.download_by(tab, "Save the picture").name == "courtyard-pram-永-b.png"
+}
+
+test "a link works in a tab that has the game open, and again" {
+  tab = open_game()
+  for _ in 0..2 {
+    tab.click("Fish")
+    tab.click("Help")
+    tab.visit(address_of(line_at(360)))
+    expect title_of(tab) == "Line" and tab.count(css("dialog")) == 0
+  }
+}
+
+fn saved_texts(tab: BrowserTab) -> List<Text?> {
+  tab.stored_keys(:unsent).map(key => tab.stored(:unsent, key))
+    + tab.stored_keys(:local).map(key => tab.stored(:local, key))
+}
+
+test "a damaged link is refused, changes nothing that's saved, and leaves a game to play" {
+  set_time_limit(120s)
+  saved = saved_texts(open_design(line_at(200)))
+  good = address_of(line_at(360))
+  tab = open_tab(
+    each(
+      "{good[..good.size - 1]}",
+      "/#x{good[3..]}",
+      "{good[..20]}%{good[21..]}",
+      "{good[..20]}#{good[21..]}",
+      "/#{"A".repeat(100_000)}",
+    )
+  )
+
+  tab.set_frame_rate(5)
+  expect tab.is_visible(refusal) and saved_texts(tab) == saved
+  tab.click("Take the brush")
+  dab(tab, 285.0, 360.0)
+  expect title_of(tab) == "Circle 6:30" and figures_in(tab, ".sum")[0] > 60
+  tab.click("Fish")
+  expect not tab.is_visible(refusal)
+}
+
+test "the gardener paints a long stroke from its start, refills, and ends it as wide" {
+  set_time_limit(120s)
+  stroke: List<(Int, Int)> = [
+    (300, 200), (800, 200), (800, 400), (300, 400), (300, 600), (800, 600),
+  ]
+  tab = open_design(designed("Snake", [stroke]))
+  tab.click("Show me")
+  expect tab.is_visible("The gardener is painting.") and tab.count(css(".welcome")) == 0
+  wait(2s)
+  expect looks_wet(tab, 310.0, 200.0) and not looks_wet(tab, 790.0, 600.0)
+  wait(4s)
+  expect test_tabs.becomes_true(2s, () => tab.is_visible("400 ml"))
+  wait(4s)
+  for y in [586.0, 600.0, 614.0] { expect redness_at(tab, 760.0, y) < 150 }
+}
+
+test "the gardener paints a dot" {
+  tab = open_design(designed("Dot", [[(200, 200)], [(300, 360), (700, 360)]]))
+  tab.click("Show me")
+  wait(3s)
+  expect redness_at(tab, 200.0, 200.0) < 130
+}
+
+test "the cloud passes over a design in the umbrella's courtyard" {
+  set_time_limit(120s)
+  tab = open_design(line_at(360, place: :umbrella))
+  expect redness_at(tab, 60.0, 300.0) < 175 and redness_at(tab, 600.0, 220.0) > 210
+  wait(25s)
+  expect redness_at(tab, 60.0, 300.0) > 210 and redness_at(tab, 600.0, 220.0) < 175
+}
