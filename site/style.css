@@ -137,9 +137,15 @@ h1, h2, h3 { font-family: var(--font-heading); font-weight: 600; color: var(--in
 .low .level { background: var(--primary) }
 
 .actions { display: grid; grid-template-columns: 1fr 1fr; gap: 8px }
-.actions button:not(.primary), .choices button:not(.primary, .ghost) { background: #ebe1cb }
-.actions button:not(.primary):hover, .choices button:not(.primary):hover { background: var(--track) }
-.shutter { grid-column: span 2; min-height: 48px; font-size: 1rem }
+.actions button:not(.primary), .chalk-your-own, .choices button:not(.primary, .ghost) { background: #ebe1cb }
+.actions button:not(.primary):hover, .chalk-your-own:hover, .choices button:not(.primary):hover { background: var(--track) }
+.shutter, .whole-row { grid-column: span 2; min-height: 48px; font-size: 1rem }
+
+/* The shortfall keeps its line when it has nothing to say, so that nothing moves during a stroke. */
+.shortfall { min-height: 1lh; font-size: 0.875rem; color: var(--primary-text) }
+.name { display: flex; gap: 10px; align-items: center; font-size: 0.875rem; font-weight: 600 }
+.name input { flex: 1; min-width: 0; font-size: 1rem; font-weight: 400 }
+.chalk-your-own { flex: none; margin-top: -6px }
 
 .stars { display: inline-flex; gap: 0.1em }
 .stars span { display: flex }
@@ -192,7 +198,7 @@ h1, h2, h3 { font-family: var(--font-heading); font-weight: 600; color: var(--in
   .panel { gap: 10px }
   .place { padding-top: 6px }
   .place p { min-height: 2lh }
-  .shutter { min-height: 40px }
+  .shutter, .whole-row { min-height: 40px }
   .picker .sketch { max-width: 36px }
 }
 

@@ -1,6 +1,7 @@
 // The page: the courtyard, and a panel beside it.
 import router
 import ./commands
+import ./draft
 import ./game
 import ./keepsakes
 import ./rules/paving { Paving }
@@ -9,6 +10,7 @@ import ./rules/round { Round }
 import ./sharing
 import ./sounds
 import ./views/album { AlbumDialog }
+import ./views/chalking
 import ./views/help { HelpDialog }
 import ./views/panel { Panel }
 import ./views/picker
@@ -38,12 +40,25 @@ view Page() {
     album.Leaf,
     print.Choices,
     panel.Actions,
+    panel.ChalkButton,
+    chalking.PaintButton,
+    chalking.CancelButton,
     commands.start_over,
     game.take_brush,
     sharing.open_link,
   ]
 
   claim never uses game.restart_gardener except [panel.Actions, game.tick]
+
+  // Chalking is discarded only by its own two buttons, or by choosing a courtyard or a design.
+  claim never uses draft.discard except [
+    chalking.PaintButton,
+    chalking.CancelButton,
+    picker.Picker,
+    album.Leaf,
+    print.Choices,
+    sharing.open_link,
+  ]
 
   task open_links {
     restart on router.url

@@ -1,6 +1,7 @@
 // The keyboard's shortcuts.
 import widgets/shortcuts { Command }
 import ./controls { key_for }
+import ./draft
 import ./game
 import ./sounds
 
@@ -20,7 +21,10 @@ fn shortcut_for(edit keys: shortcuts.Listener, event: KeyEvent) -> Shortcut? {
   // A key that steers the brush does nothing else, whatever letter the keyboard's layout gives it.
   claim result is none or key_for(event.code) is none
 
-  if event.repeat or key_for(event.code) is not none { return none }
+  // Nor is a key that's typed in a field ever a shortcut.
+  claim result is none or not event.in_text_field
+
+  if event.repeat or event.in_text_field or key_for(event.code) is not none { return none }
 
   // Shift may be held to go slowly, so it makes no difference here.
   keys.press(KeyEvent { ..event, shift: false }, all)
@@ -30,7 +34,7 @@ pub fn hear(event: KeyEvent) {
   shortcut = shortcut_for(edit @listener, event) else return
   match shortcut {
     :photograph => game.take_photo()
-    :start_over => start_over()
+    :start_over => if not draft.is_open { start_over() }
     :album => game.show(:album)
     :sound => sounds.toggle()
     :help => game.show(:help)

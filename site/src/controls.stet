@@ -77,6 +77,9 @@ pub fn Controls.let_go(edit self) {
   self = Controls { target: @target, has_lifted: @has_lifted or @is_down() }
 }
 
+// What the player is doing now. Chalk follows this, since it mustn't miss a tap between ticks.
+pub fn Controls.hand(self) -> Hand { Hand { target: @target, is_pressing: @is_down() } }
+
 // What the player does in the next tick.
 pub fn Controls.next_hand(edit self) -> Hand {
   is_pressing = @is_down() and not @has_lifted

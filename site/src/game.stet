@@ -1,13 +1,16 @@
 // The state of the game, and the things that a player can do to it.
 import ./controls { Controls, Key }
+import ./draft
 import ./keepsakes
-import ./rules/brush { ticks_per_second }
+import ./rules/brush { Hand, ticks_per_second }
 import ./rules/gardener { Gardener }
+import ./rules/grid
+import ./rules/own_design { OwnDesign }
 import ./rules/photo { Photo, Shot }
 import ./rules/reservoir { top_speed }
 import ./rules/round { Round }
 import ./rules/subject { Subject }
-import ./rules/vector { Vector }
+import ./rules/vector { Vector, at }
 import ./sounds
 
 const tick_ms = 1000.0 / F64(ticks_per_second)
@@ -45,12 +48,32 @@ pub live sight = Photo.of(@round.paving)
 pub live tally = @sight.tally(@round.courtyard.design)
 
 // The cells to show in chalk, unless the design is the courtyard's own.
-pub live own_cells: List<Bool>? = if @subject is :own(own) { own.design().covers } else { none }
+pub live own_cells: List<Bool>? = match (draft.chalking, @subject) {
+  (some(chalking), _) => chalking.covers(@subject.place().bucket)
+  (none, :own(own)) => own.design().covers
+  (none, :given(_)) => none
+}
+
+pub live hand = @controls.hand()
 
 pub fn go_to(subject: Subject) {
+  draft.discard()
   @subject = subject
   @has_bad_link = false
   start_over()
+}
+
+pub fn begin_chalking() {
+  start_over()
+  @has_bad_link = false
+  @controls = Controls(at(grid.width, grid.height) / 2.0)
+  draft.open()
+}
+
+pub fn paint_draft() {
+  chalking = draft.chalking else return
+  own = OwnDesign.named(@subject.place(), draft.name, chalking) else return
+  go_to(:own(own))
 }
 
 pub fn refuse_link() {
@@ -88,7 +111,7 @@ fn restart_gardener() {
 pub fn take_photo() {
   claim never uses sounds.speaker except [sounds.audible]
 
-  if @is_watching { return }
+  if @is_watching or draft.is_open { return }
   shot = Shot { photo: @sight, ticks: @round.ticks }
   sounds.shutter(@tally.stars())
   show(:photograph(shot, @subject is :given(place) and keepsakes.offer(place, shot)))
@@ -96,7 +119,7 @@ pub fn take_photo() {
 
 pub fn show(overlay: Overlay) {
   @overlay = overlay
-  @controls.let_go()
+  let_go()
 }
 
 // The courtyard takes the focus back, or else Space would press the last button again.
@@ -115,22 +138,38 @@ pub fn take_brush() {
 pub fn press(pointer: Int, target: Vector) {
   take_brush()
   @controls.press(pointer, target)
+  move_chalk()
 }
 
 pub fn hold(key: Key) {
   if key != :slow { take_brush() }
   @controls.hold(key)
+  move_chalk()
 }
 
 // A phone allows sound when a finger lifts, and not when it lands.
 pub fn lift(pointer: Int) {
   @controls.lift(pointer)
+  move_chalk()
   sounds.wake()
 }
 
-pub fn point(pointer: Int, target: Vector) { @controls.point(pointer, target) }
-pub fn release(key: Key) { @controls.release(key) }
-pub fn let_go() { @controls.let_go() }
+pub fn point(pointer: Int, target: Vector) {
+  @controls.point(pointer, target)
+  move_chalk()
+}
+
+pub fn release(key: Key) {
+  @controls.release(key)
+  move_chalk()
+}
+
+pub fn let_go() {
+  @controls.let_go()
+  move_chalk()
+}
+
+fn move_chalk() { draft.follow(@hand) }
 
 // Rounding to the nearest tick keeps a screen that runs at the game's own rate to one in each
 // frame.
@@ -149,9 +188,18 @@ fn tick() {
   if edit @gardener is some(gardener) {
     @round.step(gardener.next_hand(@round))
     if gardener.ticks_rested > admiring_ticks { restart_gardener() }
+  } else if draft.is_open {
+    tick_for_chalk()
   } else {
     tick_for_player()
   }
+}
+
+// The keys move the chalk and the cloud goes on, while the brush stands in the bucket.
+fn tick_for_chalk() {
+  _ = @controls.next_hand()
+  move_chalk()
+  @round.step(Hand { target: @round.courtyard.bucket })
 }
 
 fn tick_for_player() {
@@ -171,6 +219,6 @@ fn tick_for_player() {
 task let_go_on_leaving {
   loop {
     await Window.wait_for(["blur"])
-    @controls.let_go()
+    let_go()
   }
 }

@@ -72,6 +72,24 @@ pub fn paint_circle(tab: BrowserTab, degrees: Int = 335) {
   tab.pointer_up()
 }
 
+pub fn open_chalking() -> BrowserTab {
+  tab = open_game()
+  tab.click("Chalk your own")
+  tab
+}
+
+// Drags through these places with no wait between them, or taps if there's just one.
+pub fn chalk(tab: BrowserTab, places: [(Int, Int)]) {
+  for number, (x, y) in places {
+    move_to(tab, F64(x), F64(y))
+    if number == 0 { tab.pointer_down() }
+  }
+
+  tab.pointer_up()
+}
+
+pub fn cells_chalked(tab: BrowserTab) -> Int { figures_in(tab, "[aria-label=Size] .total")[0] }
+
 // Paints from (300, y) to (700, y), at 250 units a second.
 pub fn paint_line(tab: BrowserTab, y: F64) {
   move_to(tab, 300.0, y)

@@ -10,12 +10,13 @@ import ./shade
 import ./stones
 import ./water { WaterLayer }
 
-// The layers are drawn once for a courtyard, except for the water's.
+// The layers are drawn once for a courtyard, except for the water's, and chalk that's being drawn.
 pub type Scene {
   courtyard: Courtyard,
   ground: Pen,
   shadows: Pen,
   plants: Pen,
+  own_cells: List<Bool>? = none,
   own_chalk: Pen? = none,
   water: WaterLayer,
 }
@@ -36,7 +37,11 @@ pub fn Scene.new(courtyard: Courtyard, scale: F64, has_chalk: Bool) -> Scene {
 }
 
 // A player's design may run into a corner, so its chalk goes over the plants.
-pub fn Scene.chalk_cells(edit self, covers: [Bool]) { @own_chalk = cells.chalk_layer(covers) }
+pub fn Scene.chalk_cells(edit self, own_cells: List<Bool>?) {
+  if own_cells == @own_cells { return }
+  @own_cells = own_cells
+  @own_chalk = own_cells.map(covers => cells.chalk_layer(covers))
+}
 
 // Every wet cell counts in the score, so the water goes over anything that could hide it.
 pub fn Scene.draw(self, pen: Pen, sight: Photo, seconds: F64) {

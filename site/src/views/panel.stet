@@ -1,7 +1,9 @@
 // The panel beside the courtyard.
 import icons { Icon }
+import ../draft
 import ../game
 import ../sounds
+import ./chalking { ChalkingPanel }
 import ./gauges { Conditions, Score }
 import ./notice { Notice }
 import ./picker { Picker }
@@ -9,11 +11,16 @@ import ./picker { Picker }
 pub view Panel() {
   <aside id="panel" class="panel">
     <Notice/>
-    <Title/>
-    <Score tally={game.tally}/>
-    <Conditions/>
-    <Actions/>
+    if draft.chalking is some(chalking) {
+      <ChalkingPanel chalking={chalking}/>
+    } else {
+      <Title/>
+      <Score tally={game.tally}/>
+      <Conditions/>
+      <Actions/>
+    }
     <Picker/>
+    if not draft.is_open { <ChalkButton/> }
     <Tools/>
   </aside>
 }
@@ -46,6 +53,12 @@ view Actions() {
     <button on.click={game.start_over()}><Icon name={icons.rotate_ccw}/>"Start over"</button>
     <button on.click={game.ask_gardener()}><Icon name={icons.eye}/>"Show me"</button>
   </div>
+}
+
+view ChalkButton() {
+  <button class="chalk-your-own" on.click={game.begin_chalking()}>
+    <Icon name={icons.pencil}/>"Chalk your own"
+  </button>
 }
 
 view Tools() {

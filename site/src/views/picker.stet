@@ -1,4 +1,5 @@
 // A button for each courtyard, with a sketch of its design.
+import ../draft
 import ../game
 import ../keepsakes
 import ../rules/design { Stroke, half_width }
@@ -11,7 +12,7 @@ pub view Picker() {
       <button
         class="plain"
         aria-label={place.title}
-        aria-pressed={game.subject == :given(place)}
+        aria-pressed={game.subject == :given(place) and not draft.is_open}
         on.click={game.go_to(:given(place))}
       >
         <Sketch place={place}/>

@@ -1,9 +1,14 @@
 // A few words over the courtyard, for someone who isn't painting yet.
 import icons { Icon }
+import ../draft
 import ../game
 
 pub view Prompt() {
-  if game.is_watching and game.subject == :given(:circle) {
+  if draft.chalking is some(chalking) {
+    if chalking.strokes.is_empty() {
+      <div class="prompt"><span>"Drag to chalk a line, or tap for a dot."</span></div>
+    }
+  } else if game.is_watching and game.subject == :given(:circle) {
     // This one fits inside the circle, so the gardener paints round it.
     <div class="welcome">
       <h2>"Paint with water."<br/>"Beat the sun."</h2>

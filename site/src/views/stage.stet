@@ -1,24 +1,28 @@
 // The canvas on which the courtyard is shown and painted.
 import browser
 import ../controls { key_for }
+import ../draft
 import ../drawing/broom { draw_brush }
 import ../drawing/bucket
 import ../drawing/garden { draw_petals }
 import ../drawing/pen { Pen, pen_for }
 import ../drawing/scene { Scene }
+import ../drawing/stick { draw_stick }
 import ../game
 import ../rules/brush { running_low }
 import ../rules/grid
 import ../rules/vector { Vector, at }
 
 pub view Stage() {
+  title = if draft.is_open { "your own" } else { game.subject.title() }
+
   <canvas
     id="courtyard"
-    key={game.subject}
+    key={(copy game.subject, draft.is_open)}
     role="application"
     tabindex="0"
     autofocus
-    aria-label="The courtyard, with a design in chalk: {game.subject.title()}"
+    aria-label="The courtyard, with a design in chalk: {title}"
     on.pointerdown={if event.button == 0 { press(event) }}
     on.mousedown={event.stop_propagation()}
     on.pointermove={game.point(event.id, ground_under(event))}
@@ -56,7 +60,7 @@ fn animate(canvas: HTMLCanvasElement) {
     scale = scale_for(canvas)
     pen = pen_for(canvas, scale)
     var scene = Scene(game.round.courtyard, scale, has_chalk: game.own_cells is none)
-    if game.own_cells is some(covers) { scene.chalk_cells(covers) }
+    scene.chalk_cells(game.own_cells)
     draw(pen, scene)
     var last_frame = await Window.next_frame()
     while scale_for(canvas) == scale {
@@ -64,6 +68,7 @@ fn animate(canvas: HTMLCanvasElement) {
       now = await Window.next_frame()
       game.advance(now - last_frame)
       last_frame = now
+      if draft.is_open { scene.chalk_cells(game.own_cells) }
       if game.round.ticks != ticks { draw(pen, scene) }
     }
   }
@@ -72,6 +77,14 @@ fn animate(canvas: HTMLCanvasElement) {
 fn draw(pen: Pen, scene: Scene) {
   round = game.round
   scene.draw(pen, game.sight, round.seconds())
+  if draft.is_open { draw_stick(pen, game.hand.target) } else { draw_brush_and_bucket(pen) }
+  if not Window.matches_media("(prefers-reduced-motion: reduce)") {
+    draw_petals(pen, round.seconds())
+  }
+}
+
+fn draw_brush_and_bucket(pen: Pen) {
+  round = game.round
   if round.is_dipping() {
     bucket.draw_ripples(pen, round.courtyard.bucket, round.seconds())
   } else if round.fullness() < running_low {
@@ -79,9 +92,6 @@ fn draw(pen: Pen, scene: Scene) {
   }
 
   draw_brush(pen, round.brush, round.fullness())
-  if not Window.matches_media("(prefers-reduced-motion: reduce)") {
-    draw_petals(pen, round.seconds())
-  }
 }
 
 // This goes up by halves, so that dragging the window's edge doesn't lay the stones at every step.
