@@ -202,3 +202,42 @@ test "a press that takes the brush paints, unless it scrolls the ground from und
   expect_ready_to_paint(tab, 390, 664)
   expect tab.is_enabled("Take the photograph") and tab.is_visible("400 ml") == (distance > 0.0)
 }
+
+fn expect_ready_to_chalk(tab: BrowserTab, width: Int, height: Int) {
+  (window, panel) = (window_of(width, height), tab.bounding_box(css(".panel")))
+  expect is_within(tab.bounding_box(canvas()), window)
+  for button in ["Undo", "Paint it"] {
+    expect is_within(tab.bounding_box(button), window)
+      and is_within(tab.bounding_box(button), panel)
+  }
+}
+
+test "chalking begins with the courtyard and its buttons in view, and a stroke moves nothing" {
+  set_time_limit(180s)
+  tab = open_game()
+  (width, height) = each(windows)
+  tab.resize(width, height)
+  tab.click("Chalk your own")
+  expect_ready_to_chalk(tab, width, height)
+  expect not tab.overflows_horizontally(css("html"))
+
+  // The hint stays above the eleventh row, where a design may begin.
+  (courtyard, hint) = (tab.bounding_box(canvas()), tab.bounding_box(css(".prompt")))
+  scale = courtyard.width / grid.width
+  expect is_within(hint, window_of(width, height))
+    and hint.y + hint.height <= courtyard.y + 40.0 * scale
+  tab.finger_down(canvas(), 500.0 * scale, 600.0 * scale)
+  tab.finger_move(canvas(), 500.0 * scale, 40.0 * scale)
+  tab.finger_up()
+  expect tab.bounding_box(canvas()) == courtyard and tab.is_enabled("Paint it")
+  expect_ready_to_chalk(tab, width, height)
+
+  // So does the first hint, and the widest name doesn't push the shutter away.
+  tab.type("Name", "W".repeat(24))
+  tab.click("Paint it")
+  expect_ready_to_paint(tab, width, height)
+  first_hint = tab.bounding_box(css(".prompt"))
+  expect first_hint.y + first_hint.height <= courtyard.y + 40.0 * scale
+  expect not tab.overflows_horizontally(css("html"))
+    and not tab.overflows_horizontally(css(".panel"))
+}

@@ -1,4 +1,4 @@
-// What a player does in passing costs them neither their album nor their painting.
+// What a player does in passing costs them neither their album, their painting nor their chalking.
 import test_tabs { BrowserTab, css, wait }
 import ./player { dab, figures_in, open_game }
 import ./rules/places { Place }
@@ -117,4 +117,39 @@ test "a painting outlasts everything but a new round" {
   run(tab, each(Errand.all))
   wait(400ms)
   expect wet[0] > 60 and figures_in(tab, ".sum") == wet and tab.is_visible("386 ml")
+}
+
+test "on a phone, chalking outlasts R, M, P, Help and a turn of the screen" {
+  set_time_limit(120s)
+  tab = open_game()
+  (width, height) = each((320, 480), (568, 320), (844, 390))
+  tab.resize(width, height)
+  tab.click("Chalk your own")
+  scale = player.pixels_per_unit(tab)
+  tab.finger_down(player.canvas(), 300.0 * scale, 360.0 * scale)
+  tab.finger_move(player.canvas(), 700.0 * scale, 360.0 * scale)
+  tab.finger_up()
+  cells = player.cells_chalked(tab)
+  for key in ["r", "m", "p"] { tab.press(key) }
+  for button in ["Help", "Close"] { tab.click(button) }
+  tab.resize(height, width)
+  wait(400ms)
+  expect (cells - 1312).abs() < 40 and player.cells_chalked(tab) == cells
+}
+
+test "chalking and its name outlast every errand, and a link that can't be read" {
+  set_time_limit(180s)
+  tab = player.open_chalking()
+  store_album(tab, [(:fish, shot_with(:fish, 4000, 0))])
+  tab.type("Name", "Pram")
+
+  // One errand presses Space, so the chalk is left where a dot would add no cells.
+  player.chalk(tab, [(300, 360), (700, 360), (500, 360)])
+  for errand in Errand.all {
+    if errand != :photograph { run(tab, errand) }
+  }
+
+  tab.visit("/#circle")
+  expect tab.is_visible("That link couldn't be read.")
+  expect player.cells_chalked(tab) == 1312 and tab.value("Name") == "Pram"
 }
