@@ -145,7 +145,7 @@ h1, h2, h3 { font-family: var(--font-heading); font-weight: 600; color: var(--in
 .shortfall { min-height: 1lh; font-size: 0.875rem; color: var(--primary-text) }
 .name { display: flex; gap: 10px; align-items: center; font-size: 0.875rem; font-weight: 600 }
 .name input { flex: 1; min-width: 0; font-size: 1rem; font-weight: 400 }
-.chalk-your-own { flex: none; margin-top: -6px }
+.chalk-your-own { flex: none; margin-top: -2px }
 
 .stars { display: inline-flex; gap: 0.1em }
 .stars span { display: flex }
@@ -183,7 +183,7 @@ h1, h2, h3 { font-family: var(--font-heading); font-weight: 600; color: var(--in
 @media (max-aspect-ratio: 1 / 1), (max-height: 520px) {
   .panel { gap: 12px }
   .actions { order: -2 }
-  .score { order: -1 }
+  .score, .supply, .name { order: -1 }
   .total strong { font-size: 1.8rem }
 }
 
@@ -199,7 +199,7 @@ h1, h2, h3 { font-family: var(--font-heading); font-weight: 600; color: var(--in
   .place { padding-top: 6px }
   .place p { min-height: 2lh }
   .shutter, .whole-row { min-height: 40px }
-  .picker .sketch { max-width: 36px }
+  .picker .sketch { max-width: 32px }
 }
 
 dialog { background: var(--paper); color: var(--ink) }

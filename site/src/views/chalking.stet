@@ -32,7 +32,7 @@ pub view ChalkingPanel(chalking: Chalking) {
 view Supply(chalking: Chalking) {
   (units, strokes) = (chalking.units_left(), most_strokes - chalking.strokes.size)
 
-  <dl class="conditions">
+  <dl class="conditions supply">
     <div class="chalk" class.low={units == 0 or strokes == 0}>
       <dt><Icon name={icons.pencil}/>"Chalk left"</dt>
       <dd>"{units.with_noun("unit", "units")}, {strokes.with_noun("stroke", "strokes")}"</dd>

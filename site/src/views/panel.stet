@@ -20,7 +20,7 @@ pub view Panel() {
       <Actions/>
     }
     <Picker/>
-    if not draft.is_open { <ChalkButton/> }
+    <ChalkButton/>
     <Tools/>
   </aside>
 }
@@ -56,7 +56,7 @@ view Actions() {
 }
 
 view ChalkButton() {
-  <button class="chalk-your-own" on.click={game.begin_chalking()}>
+  <button class="chalk-your-own" disabled={draft.is_open} on.click={game.begin_chalking()}>
     <Icon name={icons.pencil}/>"Chalk your own"
   </button>
 }
