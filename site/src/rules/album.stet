@@ -79,7 +79,7 @@ pub fn read_whole(text: Str) -> Album? {
 
 // What can be read of a damaged text, or none if it isn't damaged.
 pub fn salvage(text: Str) -> Album? {
-  if read_whole(text) is none { album_of(pages_in(text)) } else { none }
+  if read_whole(text) is none { album_of(pages_in<(Place, Shot)>(text, '[', ']')) } else { none }
 }
 
 fn album_of(pages: [(Place, Shot)]) -> Album {
@@ -95,19 +95,19 @@ fn album_of(pages: [(Place, Shot)]) -> Album {
   album
 }
 
-// A page has no lists inside it, though a later version's might. To try every pair of brackets,
-// however many it encloses, could hang the page.
+// A page has few brackets inside it, though a later version's might have more. To try every pair of
+// brackets, however many it encloses, could hang the page.
 const deepest_page = 8
 
-// A page is written in square brackets. Each pair of those is tried by itself, so that it doesn't
+// A page is written in brackets. Each pair of those is tried by itself, so that it doesn't
 // matter if the text around it isn't JSON.
-fn pages_in(text: Str) -> List<(Place, Shot)> {
-  var pages = List<(Place, Shot)>(), openings = List<Int>()
+pub fn pages_in<Page: Json + Owned>(text: Str, opening: u8, closing: u8) -> List<Page> {
+  var pages = List<Page>(), openings = List<Int>()
   for at, byte in text.bytes {
-    if byte == '[' { openings.push(at) }
+    if byte == opening { openings.push(at) }
     if openings.size > deepest_page { _ = openings.remove(0) }
-    if byte == ']' and openings.pop() is some(start) {
-      if json.try_decode<(Place, Shot)>(text[start..=at]) is some(page) { pages.push(page) }
+    if byte == closing and openings.pop() is some(start) {
+      if json.try_decode<Page>(text[start..=at]) is some(page) { pages.push(page) }
     }
   }
 

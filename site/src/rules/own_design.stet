@@ -2,6 +2,7 @@
 import unicode
 import ./chalking { Chalking }
 import ./design { Design }
+import ./link
 import ./places { Place }
 
 pub const fewest_cells = 500
@@ -34,6 +35,12 @@ pub type OwnDesign {
 }
   claim is_name(@name)
   claim @chalking.design(@place.bucket).size() >= fewest_cells
+
+// It's saved as the text of its link, whose checksum keeps damage from passing for another design.
+pub OwnDesign is Shown, FromText {
+  fn text(self) -> Text { link.write(self) }
+  fn read(text: Str) -> OwnDesign? { link.read(text) }
+}
 
 fn is_name(name: Str) -> Bool {
   0 < name.size <= most_name_bytes and unicode.grapheme_count(name) <= most_characters

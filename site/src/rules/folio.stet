@@ -1,0 +1,129 @@
+// "My designs": the designs that a player has kept, each with its best photograph.
+import json { Json }
+import ./album
+import ./link
+import ./own_design { OwnDesign }
+import ./photo { Shot }
+
+pub const most_designs = 12
+
+pub data Page { own: OwnDesign, best: Shot? = none }
+pub Page is Json { own as "design" }
+
+// The oldest page comes first.
+pub type Folio { pub readonly pages: List<Page> }
+  // Unless it's deleted, a design keeps its page, its name and its strokes, and its photograph
+  // gives way only to a better one.
+  claim every method except [delete] {
+    @pages.size >= old @pages.size
+      and every number, was in old @pages { @pages[number].follows(was) }
+  }
+
+pub Folio is Json
+
+// A photograph is judged by the design on its page.
+spec fn score(own: OwnDesign, shot: Shot) -> Int { shot.photo.tally(own.design()).score() }
+
+spec fn Page.follows(self, was: Page) -> Bool {
+  @own == was.own
+    and if was.best is some(earlier) {
+      @best is some(now) and (now == earlier or score(@own, now) > score(@own, earlier))
+    }
+}
+
+pub fn Folio.new() -> Folio { Folio { pages: [] } }
+
+fn Folio.find(self, own: OwnDesign) -> Int? { @pages.find_where(page => page.own.is_same_as(own)) }
+
+pub fn Folio.has(self, own: OwnDesign) -> Bool { @find(own) is not none }
+pub fn Folio.is_full(self) -> Bool { @pages.size >= most_designs }
+
+// Returns the design to paint, which is the earlier one if the same design is here already.
+pub fn Folio.keep(edit self, own: OwnDesign) -> OwnDesign {
+  spec is_new = every page in old @pages { not page.own.is_same_as(own) }
+  claim result.place == own.place and result.design().covers == own.design().covers
+  claim if is_new {
+    result == own
+  } else {
+    any page in @pages { page.own == result }
+  }
+
+  claim @pages == old @pages + if is_new and old @pages.size < 12 { [Page { own }] } else { [] }
+
+  if @find(own) is some(number) { return @pages[number].own }
+  if not @is_full() { @pages.push(Page { own }) }
+  own
+}
+
+// Keeps a photograph that was painted for `own`, if that has a page and this beats what's there.
+pub fn Folio.offer(edit self, own: OwnDesign, shot: Shot) -> Bool {
+  claim @pages.size == old @pages.size
+  claim result
+    == (old @find(own) is some(number)
+      and score(own, shot) > 0
+      and if old @pages[number].best is some(was) { score(own, shot) > score(own, was) })
+
+  claim if result {
+    old @find(own) is some(number) and @pages[number].best == shot
+  }
+
+  // It never lands on the page of a design that has other cells, or another courtyard.
+  claim every number, page in @pages {
+    page == old @pages[number]
+      or (result
+        and page.own.place == own.place
+        and page.own.design().covers == own.design().covers)
+  }
+
+  number = @find(own) else return false
+  shot.photo.tally(own.design()).score() > 0 and @pages[number].improve(shot)
+}
+
+fn Page.improve(edit self, shot: Shot) -> Bool {
+  design = @own.design()
+  if @best is some(kept) and shot.photo.tally(design).score() <= kept.photo.tally(design).score() {
+    return false
+  }
+
+  @best = shot
+  true
+}
+
+pub fn Folio.delete(edit self, own: OwnDesign) {
+  claim @pages == old @pages.filter(page => not page.own.is_same_as(own))
+
+  @pages.retain(page => not page.own.is_same_as(own))
+}
+
+// A page that has been saved once comes back, however many there are and whatever it scores.
+fn Folio.restore(edit self, page: Page) {
+  if @find(page.own) is some(number) {
+    if page.best is some(shot) { _ = @pages[number].improve(shot) }
+  } else {
+    @pages.push(page)
+  }
+}
+
+pub fn Folio.take_in(edit self, other: Folio) {
+  for page in other.pages { @restore(page) }
+}
+
+// Returns none unless all of the text can be read. A field that's unknown may be a photograph
+// whose label has been damaged, so it isn't skipped.
+pub fn read_whole(text: Str) -> Folio? {
+  json.decode_strict<Folio>(text) catch _ { none }
+}
+
+// What can be read of a damaged text, or none if it isn't damaged. Each design is a quoted link,
+// and is found even if the rest of its page is ruined. A photograph is taken only from a whole
+// page, so that it can't be put with another design.
+pub fn salvage(text: Str) -> Folio? {
+  if read_whole(text) is not none { return none }
+  var folio = Folio()
+  for quoted in text.split('"') {
+    if link.read(quoted) is some(own) { folio.restore(Page { own }) }
+  }
+
+  for page in album.pages_in<Page>(text, '{', '}') { folio.restore(page) }
+  folio
+}

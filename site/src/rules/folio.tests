@@ -1,0 +1,94 @@
+import ./drags { designed, line_at }
+import ./grid { cell_count }
+import ./paving { Paving }
+import ./photo { Photo }
+
+// A photograph in which just the design's first so many cells are wet.
+fn shot_for(own: OwnDesign, hits: Int, ticks: Int = 0) -> Shot {
+  var paving = Paving(List.filled(cell_count, 0), [50]), left = hits
+  for cell, is_covered in own.design().covers {
+    if is_covered and left > 0 {
+      paving.wet(cell, 1)
+      left -= 1
+    }
+  }
+
+  Shot { photo: Photo.of(paving), ticks }
+}
+
+fn names_in(folio: Folio) -> List<Text> { folio.pages.map(page => page.own.name) }
+
+test "the same cells in the same courtyard keep their first name, strokes and photograph" {
+  var folio = Folio()
+  first = folio.keep(line_at(360, name: "First"))
+  expect folio.offer(first, shot_for(first, 9))
+  expect folio.keep(designed("Second", [[(700, 360), (300, 360)]])) == first
+  expect folio.keep(line_at(360, name: "Third", place: :umbrella)).name == "Third"
+  expect names_in(folio) == ["First", "Third"]
+  expect folio.pages.map(page => page.best) == [some(shot_for(first, 9)), none]
+}
+
+test "only a better photograph that scores above zero takes a design's page" {
+  var folio = Folio(), kept = List<Bool>()
+  (_, own) = (folio.keep(line_at(200)), folio.keep(line_at(360)))
+  for number, hits in [0, 20, 10, 20, 21] {
+    kept.push(folio.offer(own, shot_for(own, hits, ticks: number)))
+  }
+
+  expect kept == [false, true, false, false, true]
+  expect folio.pages.map(page => page.best?.ticks) == [none, some(4)]
+}
+
+test "a thirteenth design isn't kept, and nor is the photograph of one that has no page" {
+  var folio = Folio()
+  for number in 0..12 { _ = folio.keep(line_at(100 + 8 * number, name: "{number}")) }
+  (twelve, extra) = (copy folio, line_at(104))
+  expect folio.keep(extra) == extra and not folio.offer(extra, shot_for(extra, 900))
+  expect folio == twelve
+  folio.delete(line_at(108))
+  expect not folio.offer(line_at(108), shot_for(line_at(108), 900))
+  expect folio.pages == twelve.pages[..1] + twelve.pages[2..]
+}
+
+fn three_pages() -> Folio {
+  pages = [200, 300, 400].map(y => Page { own: line_at(y), best: shot_for(line_at(y), y) })
+  Folio { pages: [pages[0], Page { own: pages[1].own }, pages[2]] }
+}
+
+test "designs read back as they were saved" {
+  text = json.encode(three_pages())
+  expect read_whole(text) == three_pages() and salvage(text) is none
+  expect text.starts_with(`{"pages":[{"design":"circle.TGluZQ.`)
+  expect read_whole(`{"worst":7}`) is none and read_whole(text.replace("best", "bust")) is none
+}
+
+test "damage costs only the designs and the photographs that it touches" (
+  at: u32,
+  length: u8,
+  junk: Text,
+) {
+  set_time_limit(120s)
+  folio = three_pages()
+  (text, pages) = (json.encode(folio), folio.pages.map(page => json.encode(page)))
+
+  // Most of a page is its photograph, so the damage begins near an end of one.
+  edges = pages.map(page => text.find_bytes(page) else panic("it's there")) + [text.size]
+  from = (edges[Int(at) % 4] + Int(at) / 4 % 100 - 30).clamp(0, text.size)
+  to = if length == 255 { text.size } else { min(from + length, text.size) }
+  damaged = "{text[..from]}{junk}{text[to..]}"
+  found = read_whole(damaged) else salvage(damaged) else panic("one of them reads any text")
+  for number, page in folio.pages {
+    if to <= edges[number] or from >= edges[number] + pages[number].size {
+      expect found.pages.has(page)
+    }
+
+    if damaged.contains(json.encode(page.own)) { expect found.has(page.own) }
+  }
+
+  // What's left is in its old order, and no design has another's photograph.
+  expect found.pages.map(page => page.own)
+    == folio.pages.map(page => page.own).filter(own => found.has(own))
+  for page in found.pages {
+    if page.best is some(shot) { expect shot.photo.tally(page.own.design()).hits > 0 }
+  }
+}
