@@ -112,7 +112,8 @@ h1, h2, h3 { font-family: var(--font-heading); font-weight: 600; color: var(--in
 .place small { font: 500 0.8rem var(--font-sans); color: var(--primary-text) }
 .place p { min-height: 3lh; font-size: 0.875rem; line-height: 1.4; color: var(--ink) }
 
-.notice { order: -3; margin: 0; font-size: 0.875rem; font-weight: 600; line-height: 1.3; color: var(--primary-text) }
+.panel > .notice { order: -3 }
+.notice { margin: 0; font-size: 0.875rem; font-weight: 600; line-height: 1.3; color: var(--primary-text) }
 
 .bar { position: relative; height: 6px; border-radius: 5px; background: var(--track) }
 .level { height: 100%; border-radius: inherit; background: var(--ink) }
@@ -290,6 +291,14 @@ dialog > header h2 { font-size: 1.6rem }
 .blank .sketch { max-width: 60% }
 .caption { display: flex; gap: 8px; align-items: center; height: 42px; font-size: 0.875rem }
 .caption .title { margin-inline: 4px auto; font: italic 1.05rem var(--font-heading) }
+
+.my-designs { margin-top: 32px; outline: none }
+.my-designs h3 { margin-bottom: 16px; font-size: 1.3rem }
+.my-designs .blank .sketch { max-width: 90% }
+.my-designs .caption { height: auto; min-height: 42px }
+.my-designs .title { overflow-wrap: anywhere }
+.page-buttons { display: flex; flex-wrap: wrap; justify-content: space-between; gap: 4px; padding-bottom: 8px }
+dialog.confirm { overflow-wrap: anywhere }
 
 dialog.help { width: min(640px, 100vw - 24px); max-width: none; padding: 24px 28px }
 .lessons { display: grid; gap: 12px; padding: 0; list-style: none }

@@ -1,9 +1,11 @@
 // The page: the courtyard, and a panel beside it.
 import router
+import widgets/dialog
 import ./commands
 import ./draft
 import ./game
 import ./keepsakes
+import ./rules/folio { Folio }
 import ./rules/paving { Paving }
 import ./rules/reservoir { Reservoir }
 import ./rules/round { Round }
@@ -11,6 +13,7 @@ import ./sharing
 import ./sounds
 import ./views/album { AlbumDialog }
 import ./views/chalking
+import ./views/own_pages
 import ./views/help { HelpDialog }
 import ./views/panel { Panel }
 import ./views/picker
@@ -26,7 +29,20 @@ claim never uses Reservoir.give except [Round.step]
 claim never uses Reservoir.soak_up except [Round.step]
 
 // Only these write to the browser's storage. What they write is only tested.
-claim never uses Storage.set except [keepsakes.offer, sounds.save_setting]
+claim never uses Storage.set except [
+  keepsakes.offer,
+  keepsakes.keep,
+  keepsakes.offer_own,
+  keepsakes.delete,
+  sounds.save_setting,
+]
+
+// A design is deleted only once the player has said yes.
+claim before keepsakes.delete(_) { dialog.confirm returned true }
+claim never uses Folio.delete except [keepsakes.delete]
+
+// A design is kept only by "Paint it" or a link, so nothing else brings back a deleted one.
+claim never uses Folio.keep except [game.paint_draft, sharing.open_link]
 
 // No other shortcut wipes the painting.
 claim before commands.start_over() { commands.shortcut_for returned some(:start_over) }
@@ -38,6 +54,7 @@ view Page() {
   claim never uses game.start_over except [
     picker.Picker,
     album.Leaf,
+    own_pages.PaintOwnButton,
     print.Choices,
     panel.Actions,
     panel.ChalkButton,
@@ -56,6 +73,7 @@ view Page() {
     chalking.CancelButton,
     picker.Picker,
     album.Leaf,
+    own_pages.PaintOwnButton,
     print.Choices,
     sharing.open_link,
   ]
@@ -80,6 +98,7 @@ view Page() {
       some(:help) => <HelpDialog/>
       none => {}
     }
+    <dialog.ConfirmDialog/>
   </main>
 }
 

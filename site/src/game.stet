@@ -54,6 +54,9 @@ pub live own_cells: List<Bool>? = match (draft.chalking, @subject) {
   (none, :given(_)) => none
 }
 
+// Whether the design that's being painted has no page in the album.
+pub live is_unkept = @subject is :own(own) and not keepsakes.designs.has(own)
+
 pub live hand = @controls.hand()
 
 pub fn go_to(subject: Subject) {
@@ -73,8 +76,10 @@ pub fn begin_chalking() {
 pub fn paint_draft() {
   chalking = draft.chalking else return
   own = OwnDesign.named(@subject.place(), draft.name, chalking) else return
-  go_to(:own(own))
+  keep_and_paint(own)
 }
+
+pub fn keep_and_paint(own: OwnDesign) { go_to(:own(keepsakes.keep(own))) }
 
 pub fn refuse_link() {
   @has_bad_link = true
@@ -114,7 +119,12 @@ pub fn take_photo() {
   if @is_watching or draft.is_open { return }
   shot = Shot { photo: @sight, ticks: @round.ticks }
   sounds.shutter(@tally.stars())
-  show(:photograph(shot, @subject is :given(place) and keepsakes.offer(place, shot)))
+  is_best = match @subject {
+    :given(place) => keepsakes.offer(place, shot)
+    :own(own) => keepsakes.offer_own(own, shot)
+  }
+
+  show(:photograph(shot, is_best))
 }
 
 pub fn show(overlay: Overlay) {

@@ -9,5 +9,5 @@ pub fn open_link() {
   if text.is_empty() { return }
   own = link.read(text)
   router.replace(Href.on_this_site(page) else "/")
-  if own is some(design) { game.go_to(:own(design)) } else { game.refuse_link() }
+  if own is some(design) { game.keep_and_paint(design) } else { game.refuse_link() }
 }

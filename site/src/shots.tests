@@ -2,7 +2,9 @@
 import json
 import test_tabs { BrowserTab, TabStorageArea }
 import ./player { open_game }
+import ./rules/folio { Page }
 import ./rules/grid { cell_count }
+import ./rules/own_design { OwnDesign }
 import ./rules/paving { Paving }
 import ./rules/photo { Photo, Shot }
 import ./rules/places { Place }
@@ -32,4 +34,16 @@ pub fn open_album(pages: [(Place, Shot)]) -> BrowserTab {
   store_album(tab, pages)
   tab.click("Album")
   tab
+}
+
+// A design's page, with a photograph that has this score.
+pub fn page_scoring(own: OwnDesign, score: Int) -> Page {
+  covers = own.design().covers
+  Page { own, best: shot_of(cells_below(cell_count).filter(cell => covers[cell])[..score]) }
+}
+
+pub fn designs_text(pages: [Page]) -> Text { `{"pages":` + json.encode<List<Page>>(pages) + "}" }
+
+pub fn store_designs(tab: BrowserTab, pages: [Page]) {
+  tab.store(:unsent, "courtyard-designs", designs_text(pages))
 }

@@ -114,11 +114,13 @@ pub fn read_whole(text: Str) -> Folio? {
   json.decode_strict<Folio>(text) catch _ { none }
 }
 
-// What can be read of a damaged text, or none if it isn't damaged. Each design is a quoted link,
-// and is found even if the rest of its page is ruined. A photograph is taken only from a whole
-// page, so that it can't be put with another design.
+// What can be read of a damaged text. A sound one gives no pages, and not none, since a slot that's
+// given none holds on to its old pages, which would bring back one that has been deleted.
 pub fn salvage(text: Str) -> Folio? {
-  if read_whole(text) is not none { return none }
+  if read_whole(text) is not none { return Folio() }
+
+  // Each design is a quoted link, and is found even if the rest of its page is ruined. A photograph
+  // is taken only from a whole page, so that it can't be put with another design.
   var folio = Folio()
   for quoted in text.split('"') {
     if link.read(quoted) is some(own) { folio.restore(Page { own }) }

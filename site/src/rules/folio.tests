@@ -57,7 +57,7 @@ fn three_pages() -> Folio {
 
 test "designs read back as they were saved" {
   text = json.encode(three_pages())
-  expect read_whole(text) == three_pages() and salvage(text) is none
+  expect read_whole(text) == three_pages() and salvage(text) == Folio()
   expect text.starts_with(`{"pages":[{"design":"circle.TGluZQ.`)
   expect read_whole(`{"worst":7}`) is none and read_whole(text.replace("best", "bust")) is none
 }

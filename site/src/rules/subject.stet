@@ -1,7 +1,7 @@
 // What there is to paint: a courtyard's own design, or one that a player has chalked there.
 import ./brush { running_low }
 import ./courtyard { Courtyard }
-import ./design { Design }
+import ./design { Design, Stroke }
 import ./gardener { Gardener }
 import ./own_design { OwnDesign }
 import ./places { Place }
@@ -23,6 +23,11 @@ pub table Subject.design(self) -> Design {
   :own(own)     => own.design()
 }
 
+pub table Subject.strokes(self) -> List<Stroke> {
+  :given(place) => place.strokes()
+  :own(own)     => own.design().strokes
+}
+
 pub fn Subject.courtyard(self) -> Courtyard {
   claim identical(result.design, @design()) and identical(result.bucket, @place().bucket)
 
@@ -31,5 +36,5 @@ pub fn Subject.courtyard(self) -> Courtyard {
 
 // The given designs' strokes are each made to fit a brushful, and a player's may be any length.
 pub fn Subject.gardener(self) -> Gardener {
-  Gardener(@design().strokes, reserve: if self is :own(_) { running_low } else { 0.0 })
+  Gardener(@strokes(), reserve: if self is :own(_) { running_low } else { 0.0 })
 }

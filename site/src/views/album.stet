@@ -1,13 +1,13 @@
 // The best photograph from each courtyard, side by side.
-import icons { Icon }
 import ../game
 import ../keepsakes
 import ../rules/photo { star_percents }
 import ../rules/places { Place }
+import ./own_pages { MyDesigns }
 import ./heading { DialogHeading }
 import ./modal { Modal }
 import ./picker { Sketch }
-import ./print { Print }
+import ./print { Print, SaveButton }
 import ./stars { Stars }
 
 pub view AlbumDialog() {
@@ -15,7 +15,7 @@ pub view AlbumDialog() {
 
   <Modal class="album light" aria-label="Album">
     <DialogHeading title="Album">
-      if keepsakes.album.best.is_empty() {
+      if keepsakes.album.best.is_empty() and keepsakes.designs.pages.is_empty() {
         "Your best photograph of each courtyard will be kept here."
       } else {
         "{@stars} of {Place.all.size * star_percents.size} stars"
@@ -27,6 +27,7 @@ pub view AlbumDialog() {
     <ul>
       for place in Place.all { <Leaf place={place}/> }
     </ul>
+    <MyDesigns/>
   </Modal>
 }
 
@@ -36,7 +37,7 @@ view Leaf(place: Place) {
       if keepsakes.album.best.get(place) is some(shot) {
         <Print subject={:given(place)} shot={shot} scale={0.5}/>
       } else {
-        <span class="blank"><Sketch place={place}/></span>
+        <span class="blank"><Sketch subject={:given(place)}/></span>
       }
     </button>
     <div class="caption">
@@ -45,13 +46,7 @@ view Leaf(place: Place) {
       tally = keepsakes.tallies.get(place) else return
       <span class="best">{tally.written_score()}</span>
       <Stars count={tally.stars()}/>
-      <button
-        class="ghost icon small"
-        aria-label="Save {place.title}"
-        on.click={print.save(:given(place), shot)}
-      >
-        <Icon name={icons.download}/>
-      </button>
+      <SaveButton subject={:given(place)} shot={shot}/>
     </div>
   </li>
 }

@@ -1,6 +1,16 @@
-// What has gone wrong with a design of the player's own. It stays until they choose another.
+// What has gone wrong with a design of the player's own.
+import ../draft
 import ../game
+import ../keepsakes
+import ../rules/folio { most_designs }
 
 pub view Notice() {
   if game.has_bad_link { <p class="notice" role="alert">"That link couldn't be read."</p> }
+  if not draft.is_open { <NotKept/> }
+}
+
+pub view NotKept() {
+  if game.is_unkept and keepsakes.designs.is_full() {
+    <p class="notice" role="alert">"Not kept: you already have {most_designs} designs."</p>
+  }
 }

@@ -34,7 +34,10 @@ view Title() {
       }
       :own(own) => {
         <h2><bdi>{own.name}</bdi></h2>
-        <p>"This was chalked in {own.place.title}'s courtyard, at {own.place.hour}."</p>
+        <p>
+          "This was chalked in {own.place.title}'s courtyard."
+          if game.is_unkept { " It isn't in your album." }
+        </p>
       }
     }
   </hgroup>

@@ -4,6 +4,7 @@ import ../game
 import ../keepsakes
 import ../rules/design { Stroke, half_width }
 import ../rules/places { Place }
+import ../rules/subject { Subject }
 import ./stars { Stars }
 
 pub view Picker() {
@@ -15,16 +16,18 @@ pub view Picker() {
         aria-pressed={game.subject == :given(place) and not draft.is_open}
         on.click={game.go_to(:given(place))}
       >
-        <Sketch place={place}/>
+        <Sketch subject={:given(place)}/>
         <Stars count={keepsakes.stars_at(place)}/>
       </button>
     }
   </nav>
 }
 
-pub view Sketch(place: Place) {
-  <svg class="sketch" viewBox="100 20 760 680" aria-hidden="true" stroke-width={half_width * 2.0}>
-    for number, stroke in place.strokes() key number { <polyline points={points_of(stroke)}/> }
+pub view Sketch(subject: Subject) {
+  frame = if subject is :own(_) { "-23 -23 1006 766" } else { "100 20 760 680" }
+
+  <svg class="sketch" viewBox={frame} aria-hidden="true" stroke-width={half_width * 2.0}>
+    for number, stroke in subject.strokes() key number { <polyline points={points_of(stroke)}/> }
   </svg>
 }
 

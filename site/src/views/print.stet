@@ -8,6 +8,7 @@ import ../game
 import ../rules/photo { Shot, Tally, star_percents }
 import ../rules/subject { Subject }
 import ./modal { Modal }
+import ./notice { NotKept }
 import ./stars { Stars }
 
 pub view PrintDialog(subject: Subject, shot: Shot, is_best: Bool) {
@@ -32,6 +33,7 @@ pub view PrintDialog(subject: Subject, shot: Shot, is_best: Bool) {
       <h2>{verdict(@tally)}</h2>
       <Reckoning tally={@tally} is_marked={@is_marked}/>
       <p class="next-star">{next_star(@tally)}</p>
+      <NotKept/>
       <label>
         <input type="checkbox" role="switch" checked={edit @is_marked}/>
         "Show how it was scored"
@@ -104,7 +106,13 @@ fn next_star(tally: Tally) -> Text {
   "The next star is at {tally.score_for(percent).with_commas()}."
 }
 
-pub action save(subject: Subject, shot: Shot) {
+pub view SaveButton(subject: Subject, shot: Shot) {
+  <button class="ghost icon small" aria-label="Save {subject.title()}" on.click={save(subject, shot)}>
+    <Icon name={icons.download}/>
+  </button>
+}
+
+action save(subject: Subject, shot: Shot) {
   skip if running for subject
 
   picture =

@@ -1,0 +1,70 @@
+// The album's pages for the player's own designs.
+import icons { Icon }
+import widgets/dialog
+import ../game
+import ../keepsakes
+import ../rules/folio { Page, most_designs }
+import ../rules/own_design { OwnDesign }
+import ./picker { Sketch }
+import ./print { Print, SaveButton }
+import ./stars { Stars }
+
+pub view MyDesigns() {
+  live pages = keepsakes.designs.pages.reversed()
+
+  <section class="my-designs" aria-label="My designs" tabindex="-1">
+    <h3>"My designs"</h3>
+    if @pages.is_empty() {
+      <p>
+        "Up to {most_designs} designs that you chalk, or that friends send you, will be kept here."
+      </p>
+    } else {
+      <ul>
+        for page in @pages key page.own { <OwnLeaf page={page}/> }
+      </ul>
+    }
+  </section>
+}
+
+view OwnLeaf(page: Page) {
+  own = page.own
+
+  <li class="print">
+    if page.best is some(shot) {
+      <Print subject={:own(own)} shot={shot} scale={0.5}/>
+    } else {
+      <span class="blank"><Sketch subject={:own(own)}/></span>
+    }
+    <div class="caption">
+      <bdi class="title">{own.name}</bdi>
+      if page.best is some(shot) {
+        tally = shot.photo.tally(own.design())
+        <span class="best">{tally.written_score()}</span>
+        <Stars count={tally.stars()}/>
+        <SaveButton subject={:own(own)} shot={shot}/>
+      }
+    </div>
+    <div class="page-buttons">
+      <PaintOwnButton own={own}/>
+      <button class="ghost small" aria-label="Delete {own.name}" on.click={ask_to_delete(own)}>
+        "Delete"
+      </button>
+    </div>
+  </li>
+}
+
+view PaintOwnButton(own: OwnDesign) {
+  <button class="small" aria-label="Paint {own.name}" on.click={game.go_to(:own(own))}>
+    <Icon name={icons.brush}/>"Paint"
+  </button>
+}
+
+action ask_to_delete(own: OwnDesign) {
+  skip if running
+
+  question = "Delete “{own.name}”?"
+  detail = "The design and its photograph will leave your album."
+  if await dialog.confirm(question, detail: detail, accept: "Delete", is_destructive: true) {
+    keepsakes.delete(own)
+  }
+}
