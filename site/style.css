@@ -238,6 +238,8 @@ dialog.developed > * { margin: 0 }
 .choices button { flex: 1 1 40% }
 .choices :is(.primary, .ghost, button:first-child) { flex-basis: 100% }
 
+.choices.own .ghost { flex-basis: 40%; padding-inline: 4px }
+
 .reckoning { display: grid; gap: 4px; font-variant-numeric: tabular-nums }
 .reckoning div { display: flex; justify-content: space-between; align-items: baseline }
 .reckoning :is(dt, dd) { margin: 0; font-size: 0.95rem; color: inherit }
@@ -298,6 +300,10 @@ dialog > header h2 { font-size: 1.6rem }
 .my-designs .caption { height: auto; min-height: 42px }
 .my-designs .title { overflow-wrap: anywhere }
 .page-buttons { display: flex; flex-wrap: wrap; justify-content: space-between; gap: 4px; padding-bottom: 8px }
+.shown-link { order: 1; flex-basis: 100%; min-width: 0; font-size: 0.8rem }
+
+/* At the bottom of a phone's screen, a toast would cover the buttons. */
+.toasts { --toasts-inset: 8px auto auto 8px }
 dialog.confirm { overflow-wrap: anywhere }
 
 dialog.help { width: min(640px, 100vw - 24px); max-width: none; padding: 24px 28px }

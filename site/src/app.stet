@@ -1,6 +1,7 @@
 // The page: the courtyard, and a panel beside it.
 import router
 import widgets/dialog
+import widgets/toasts
 import ./commands
 import ./draft
 import ./game
@@ -9,7 +10,7 @@ import ./rules/folio { Folio }
 import ./rules/paving { Paving }
 import ./rules/reservoir { Reservoir }
 import ./rules/round { Round }
-import ./sharing
+import ./sharing { BrowserCopier, Copier }
 import ./sounds
 import ./views/album { AlbumDialog }
 import ./views/chalking
@@ -20,6 +21,8 @@ import ./views/picker
 import ./views/print { PrintDialog }
 import ./views/prompt { Prompt }
 import ./views/stage { Stage }
+
+with Copier = BrowserCopier {}
 
 // Within a round, water moves only in its step, so that step's claims cover all that the page can
 // do to it, short of beginning a new round.
@@ -99,6 +102,7 @@ view Page() {
       none => {}
     }
     <dialog.ConfirmDialog/>
+    <toasts.ToastList/>
   </main>
 }
 

@@ -1,7 +1,26 @@
 // Links to designs, which are the page's own address with a design after the #.
+import browser
 import router
 import ./game
 import ./rules/link
+import ./rules/own_design { OwnDesign }
+
+// The clipboard is behind a port so that a test can have it refuse.
+pub port Copier {
+  write(text: Str) within 10s -> copied | refused
+}
+
+pub data BrowserCopier {}
+
+pub BrowserCopier is Copier {
+  fn write(self, text: Str) -> Copier.write {
+    if await Clipboard.write(text) { :copied } else { :refused }
+  }
+}
+
+pub fn link_to(own: OwnDesign) -> Text {
+  "{window.origin}{router.url.cut('#').0}#{link.write(own)}"
+}
 
 // The design is taken off the address, or a reload would bring back one that has been deleted.
 pub fn open_link() {

@@ -89,3 +89,67 @@ test "the cloud passes over a design in the umbrella's courtyard" {
   wait(25s)
   expect redness_at(tab, 60.0, 300.0) > 210 and redness_at(tab, 600.0, 220.0) < 175
 }
+
+// What the link adds to the page's address.
+fn copied_part(tab: BrowserTab) -> Text {
+  link = tab.copied() else panic("nothing was copied")
+  (page, some(part)) = link.cut('#') else panic("it has no design")
+  expect page.starts_with("http") and page.ends_with("/") and tab.is_visible("Link copied.")
+  "#{part}"
+}
+
+test "a copied link gives a friend the same design, and its maker no second page" {
+  set_time_limit(120s)
+  maker = player.open_chalking()
+  player.chalk(maker, [(300, 360), (700, 360)])
+  maker.type("Name", "Pram 永 <b>")
+  maker.click("Paint it")
+  dab(maker, 500.0, 360.0)
+  maker.click("Take the photograph")
+  maker.click("Copy link")
+  address = "/{copied_part(maker)}"
+  expect address == address_of(line_at(360, name: "Pram 永 <b>"))
+  for (browser, photographs) in [("friend", 0), ("tab", 1)] {
+    tab = open_tab(address, browser: browser)
+    expect title_of(tab) == "Pram 永 <b>" and figures_in(tab, ".total") == [0, 1312]
+    tab.click("Album")
+    expect tab.count(css(".my-designs li")) == 1
+    expect tab.count(css(".my-designs canvas")) == photographs
+    tab.click("Copy link to Pram 永 <b>")
+    expect "/{copied_part(tab)}" == address
+  }
+}
+
+test "forty strokes that use all the chalk, with the longest name, have a short link that works" {
+  set_time_limit(180s)
+  maker = player.open_chalking()
+  for stroke in 0..40 {
+    (x, y) = (220 + stroke % 8 * 90, 80 + stroke / 8 * 110)
+    player.chalk(maker, [(x, y), (x + 60, y + 20), (x, y + if stroke < 39 { 40 } else { 200 })])
+  }
+
+  expect figures_in(maker, ".chalk dd") == [0, 0]
+  cells = player.cells_chalked(maker)
+  maker.type("Name", "永".repeat(24))
+  for button in ["Paint it", "Take the photograph", "Copy link"] { maker.click(button) }
+  friend = open_tab("/{copied_part(maker)}", browser: "friend")
+  expect copied_part(maker).size <= 2000
+  expect title_of(friend) == "永".repeat(24) and figures_in(friend, ".total") == [0, cells]
+}
+
+data Refusing {}
+
+Refusing is Copier {
+  fn write(self, _text: Str) -> Copier.write { :refused }
+}
+
+test "the link is shown if the browser won't copy it" with Copier = Refusing {} {
+  own = line_at(360)
+  tab = open_design(own)
+  (dialog, button) = each(("Take the photograph", "Copy link"), ("Album", "Copy link to Line"))
+  tab.click(dialog)
+  tab.click(button)
+  field = css(".shown-link input")
+  expect tab.value(field).ends_with(address_of(own)) and tab.is_focused(field)
+  expect not tab.is_visible("Link copied.")
+}

@@ -5,6 +5,7 @@ import ../game
 import ../keepsakes
 import ../rules/folio { Page, most_designs }
 import ../rules/own_design { OwnDesign }
+import ./copy_link { CopyLink }
 import ./picker { Sketch }
 import ./print { Print, SaveButton }
 import ./stars { Stars }
@@ -46,6 +47,7 @@ view OwnLeaf(page: Page) {
     </div>
     <div class="page-buttons">
       <PaintOwnButton own={own}/>
+      <CopyLink own={own} class="ghost small" aria-label="Copy link to {own.name}"/>
       <button class="ghost small" aria-label="Delete {own.name}" on.click={ask_to_delete(own)}>
         "Delete"
       </button>

@@ -7,6 +7,7 @@ import ../drawing/print { draw_marking, draw_print, mounted }
 import ../game
 import ../rules/photo { Shot, Tally, star_percents }
 import ../rules/subject { Subject }
+import ./copy_link { CopyLink }
 import ./modal { Modal }
 import ./notice { NotKept }
 import ./stars { Stars }
@@ -74,7 +75,7 @@ view Choices(subject: Subject, has_star: Bool, on.save) {
   following = if subject is :given(place) { place.next() } else { none }
   leads_on = has_star and following is not none
 
-  <div class="choices">
+  <div class="choices" class.own={subject is :own(_)}>
     if following is some(next) {
       <button class.primary={leads_on} autofocus={leads_on} on.click={game.go_to(:given(next))}>
         "Next: {next.title}"<Icon name={icons.arrow_right}/>
@@ -87,6 +88,7 @@ view Choices(subject: Subject, has_star: Bool, on.save) {
     <button class="ghost" on.click={on.save()}>
       <Icon name={icons.download}/>"Save the picture"
     </button>
+    if subject is :own(own) { <CopyLink own={own} class="ghost"/> }
   </div>
 }
 
