@@ -205,3 +205,11 @@ test "no screen shows a negative score with a hyphen" {
 
   expect tab.texts(css(".best")) == ["−1", "−234", "−1,234", "0"]
 }
+
+test "the help explains chalking and sharing" {
+  tab = open_game()
+  tab.click("Help")
+  for words in ["Chalk your own", "40 strokes", "Paint it", "keeps twelve", "Copy link"] {
+    expect tab.has_text(css(".lessons"), words)
+  }
+}

@@ -35,6 +35,20 @@ pub view HelpDialog() {
           " Each wet cell in the design scores one, and each outside it costs one."
         </p>
       </li>
+      <li>
+        <Icon name={icons.pencil}/>
+        <p>
+          <strong>"Chalk your own design"</strong>
+          " with up to 40 strokes, by dragging, tapping or the painting keys. Name it, and press “Paint it”. The album keeps twelve, whose stars don't count toward the 24."
+        </p>
+      </li>
+      <li>
+        <Icon name={icons.link}/>
+        <p>
+          <strong>"Send it to a friend"</strong>
+          " with “Copy link”, in the album or beside its photograph. Opening the link begins a round, and keeps the design."
+        </p>
+      </li>
     </ul>
     <div class="keys">
       <dl class="shortcuts">
