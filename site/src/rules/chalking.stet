@@ -22,22 +22,38 @@ pub const shortest_leg = 8 * unit
 // Straight legs from each spot to the next. A dot is one leg of no length.
 pub data ChalkStroke { spots: List<Spot> } where spots.size >= 2
 
-fn ChalkStroke.leg(self, number: Int) -> Int { @spots[number].length_to(@spots[number + 1]) }
+pub spec fn length_through(spots: [Spot]) -> Int {
+  claim result >= 0
 
-pub fn ChalkStroke.length(self) -> Int {
+  last = spots.size - 1
+  if last < 1 {
+    0
+  } else {
+    length_through(spots[..last]) + spots[last - 1].length_to(spots[last])
+  }
+}
+
+fn ChalkStroke.length(self) -> Int {
+  claim result == length_through(@spots)
+
   var total = 0
-  for number in 0..@spots.size - 1 { total += @leg(number) }
+  for number in 1..@spots.size {
+    invariant total == length_through(@spots[..number])
+
+    total += @spots[number - 1].length_to(@spots[number])
+  }
+
   total
 }
 
 // The last leg may be short, since it ends wherever the chalk was lifted.
 pub fn ChalkStroke.has_long_legs(self) -> Bool {
-  (@spots.size - 2).all_below(number => @leg(number) >= shortest_leg)
+  (@spots.size - 2).all_below(leg => @spots[leg].length_to(@spots[leg + 1]) >= shortest_leg)
 }
 
 pub type Chalking { pub readonly strokes: List<ChalkStroke> = [] }
   claim @strokes.size <= most_strokes
-  claim @strokes.sum(stroke => stroke.length()) <= supply
+  claim @strokes.sum(stroke => length_through(stroke.spots)) <= supply
   claim every stroke in @strokes { stroke.has_long_legs() }
 
 pub fn Chalking.new() -> Chalking { Chalking {} }
@@ -105,6 +121,11 @@ pub fn Chalking.undo(edit self) {
 pub fn Chalking.covers(self, bucket: Vector) -> List<Bool> {
   claim result.size == cell_count
 
+  claim every cell in 0..cell_count {
+    result[cell]
+      == (takes_chalk(cell, bucket) and any stroke in @strokes { is_along(cell, stroke.spots) })
+  }
+
   // No part of a design is hidden by a prompt, or out of the brush's reach.
   claim every cell in 0..cell_count {
     if result[cell] {
@@ -113,8 +134,17 @@ pub fn Chalking.covers(self, bucket: Vector) -> List<Bool> {
   }
 
   var is_near = List.filled(cell_count, false)
-  for stroke in @strokes {
+  for done, stroke in @strokes {
+    invariant every cell in 0..cell_count {
+      is_near[cell] == any earlier in @strokes[..done] { is_along(cell, earlier.spots) }
+    }
+
+    spec before = is_near
     for number in 1..stroke.spots.size {
+      invariant every cell in 0..cell_count {
+        is_near[cell] == (before[cell] or is_along(cell, stroke.spots[..number]))
+      }
+
       mark_near(edit is_near, stroke.spots[number - 1], stroke.spots[number])
     }
   }
@@ -122,13 +152,70 @@ pub fn Chalking.covers(self, bucket: Vector) -> List<Bool> {
   List.filled_by(cell_count, cell => is_near[cell] and takes_chalk(cell, bucket))
 }
 
+spec fn is_along(cell: Cell, spots: [Spot]) -> Bool {
+  any leg in 1..spots.size {
+    Spot.in_middle_of(cell).is_within(23, spots[leg - 1], spots[leg])
+  }
+}
+
+// No cell is missed by looking only at the box around a leg.
+proof fn stays_in_box(spot: Spot, from: Spot, to: Spot) {
+  claim if spot.is_within(23, from, to) {
+    min(from.x, to.x) - 23 <= spot.x <= max(from.x, to.x) + 23
+      and min(from.y, to.y) - 23 <= spot.y <= max(from.y, to.y) + 23
+  }
+
+  offset_is_bounded(spot.x - from.x, spot.y - from.y, to.x - from.x, to.y - from.y)
+  offset_is_bounded(spot.y - from.y, spot.x - from.x, to.y - from.y, to.x - from.x)
+}
+
+proof fn root_is_bounded(root: Int, bound: Int) {
+  claim if bound >= 0 and root * root <= bound * bound { -bound <= root <= bound }
+}
+
+proof fn offset_is_bounded(x: Int, y: Int, dx: Int, dy: Int) {
+  spec along = x * dx + y * dy
+  spec aside = x * dy - y * dx
+  spec square = dx * dx + dy * dy
+  claim if 0 < along < square and aside * aside <= 529 * square {
+    min(0, dx) - 23 <= x <= max(0, dx) + 23
+  }
+
+  if 0 < along < square and aside * aside <= 529 * square {
+    // The offset is a part along the leg, which is inside the box, and a part aside from it.
+    prove square * x == along * dx + aside * dy
+    prove (aside * aside) * (dy * dy) <= (529 * square) * square
+    root_is_bounded(aside * dy, 23 * square)
+    prove square * min(0, dx) <= along * dx <= square * max(0, dx)
+  }
+}
+
 fn mark_near(edit is_near: [Bool], from: Spot, to: Spot) {
+  require is_near.size == cell_count
+  claim every cell in 0..cell_count {
+    is_near[cell] == (old is_near[cell] or Spot.in_middle_of(cell).is_within(23, from, to))
+  }
+
   (left, right) = span(from.x, to.x, columns)
   (top, bottom) = span(from.y, to.y, rows)
+  prove every cell in 0..cell_count {
+    if Spot.in_middle_of(cell).is_within(23, from, to) {
+      left <= cell % columns <= right and top <= cell / columns <= bottom
+    }
+  } by {
+    stays_in_box(Spot.in_middle_of(cell), from, to)
+  }
+
   for row in top..=bottom {
+    invariant every cell in 0..cell_count {
+      is_near[cell]
+        == (old is_near[cell]
+          or (cell < row * columns and Spot.in_middle_of(cell).is_within(23, from, to)))
+    }
+
     for column in left..=right {
-      cell = row * columns + column
-      if Spot.in_middle_of(cell).is_within(reach, from, to) { is_near[cell] = true }
+      here = row * columns + column
+      if Spot.in_middle_of(here).is_within(reach, from, to) { is_near[here] = true }
     }
   }
 }

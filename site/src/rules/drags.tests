@@ -9,7 +9,10 @@ import ./vector { at }
 
 // The pointer is heard at each of these places, and then lifts.
 pub fn drag_through(edit chalk: Chalk, places: [(Int, Int)]) {
-  for (x, y) in places { chalk.follow(Hand { target: at(F64(x), F64(y)), is_pressing: true }) }
+  for (x, y) in places {
+    chalk.follow(Hand { target: at(F64(x), F64(y)), is_pressing: true })
+  }
+
   chalk.follow(Hand { target: at(0.0, 0.0) })
 }
 

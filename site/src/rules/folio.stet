@@ -105,7 +105,22 @@ fn Folio.restore(edit self, page: Page) {
 }
 
 pub fn Folio.take_in(edit self, other: Folio) {
-  for page in other.pages { @restore(page) }
+  claim every page in other.pages { @is_as_good_as(page) }
+
+  for done, page in other.pages {
+    invariant every earlier in other.pages[..done] { @is_as_good_as(earlier) }
+
+    @restore(page)
+  }
+}
+
+spec fn Folio.is_as_good_as(self, other: Page) -> Bool {
+  any page in @pages {
+    page.own.is_same_as(other.own)
+      and if other.best is some(shot) {
+        page.best is some(kept) and score(page.own, kept) >= score(page.own, shot)
+      }
+  }
 }
 
 // Returns none unless all of the text can be read. A field that's unknown may be a photograph

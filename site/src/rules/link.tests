@@ -62,6 +62,7 @@ test "a link that breaks a limit can't be read, though its checksum is right" {
   for text in [
     forged("cat", "a".repeat(25), [line]),
     forged("cat", "", [line]),
+    forged("cat", " ", [line]),
     forged("cat", [255], [line]),
     forged("moon", "a", [line]),
     forged("cat", "a", [line] + List.filled(40, dot)),

@@ -23,8 +23,11 @@ pub fn clipped(typed: Str) -> Str {
 
 fn name_for(typed: Str) -> Str {
   name = unicode.trim(clipped(typed))
-  is_blank = name.chars.all(c => c.is_space() or unicode.is_default_ignorable(c))
-  if is_blank { "My design" } else { name }
+  if is_blank(name) { "My design" } else { name }
+}
+
+fn is_blank(name: Str) -> Bool {
+  name.chars.all(c => c.is_space() or unicode.is_default_ignorable(c))
 }
 
 // It has no method that changes it.
@@ -43,7 +46,9 @@ pub OwnDesign is Shown, FromText {
 }
 
 fn is_name(name: Str) -> Bool {
-  0 < name.size <= most_name_bytes and unicode.grapheme_count(name) <= most_characters
+  name.size <= most_name_bytes
+    and unicode.grapheme_count(name) <= most_characters
+    and not is_blank(name)
 }
 
 // Returns none if the name doesn't fit, or there are too few cells.

@@ -5,7 +5,9 @@ import ../keepsakes
 import ../rules/folio { most_designs }
 
 pub view Notice() {
-  if game.has_bad_link { <p class="notice" role="alert">"That link couldn't be read."</p> }
+  if game.has_bad_link {
+    <p class="notice" role="alert">"That link couldn't be read."</p>
+  }
   if not draft.is_open { <NotKept/> }
 }
 

@@ -109,7 +109,11 @@ fn next_star(tally: Tally) -> Text {
 }
 
 pub view SaveButton(subject: Subject, shot: Shot) {
-  <button class="ghost icon small" aria-label="Save {subject.title()}" on.click={save(subject, shot)}>
+  <button
+    class="ghost icon small"
+    aria-label="Save {subject.title()}"
+    on.click={save(subject, shot)}
+  >
     <Icon name={icons.download}/>
   </button>
 }
