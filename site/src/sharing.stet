@@ -26,7 +26,9 @@ pub fn link_to(own: OwnDesign) -> Text {
 pub fn open_link() {
   (page, some(text)) = router.url.cut('#') else return
   if text.is_empty() { return }
-  own = link.read(text)
+
+  // This is decoded, since some programs escape a ~ in a link.
+  own = link.read(router.fragment())
   router.replace(Href.on_this_site(page) else "/")
   if own is some(design) { game.keep_and_paint(design) } else { game.refuse_link() }
 }

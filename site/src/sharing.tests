@@ -21,6 +21,12 @@ test "a link begins a round of its design, which is scored, titled and saved as 
   expect player.download_by(tab, "Save the picture").name == "courtyard-pram-永-b.png"
 }
 
+test "a link works if a program has escaped its ~, and leaves the keys with the brush" {
+  address = address_of(designed("Two", [[(300, 360), (700, 360)], [(500, 200)]]))
+  tab = open_tab(address.replace("~", "%7E"))
+  expect figures_in(tab, ".total") == [0, 1424] and tab.is_focused(player.canvas())
+}
+
 test "a link works in a tab that has the game open, and again" {
   tab = open_game()
   for _ in 0..2 {
