@@ -1,4 +1,5 @@
 // The page: the courtyard, and a panel beside it.
+import browser
 import router
 import widgets/dialog
 import widgets/toasts
@@ -109,5 +110,9 @@ view Page() {
 // The keys steer only while the courtyard has the focus, so a click beside it mustn't take that
 // away. A press on the courtyard itself is stopped there, and gives it the focus as usual.
 fn keep_focus(event: PointerEvent) {
-  if game.overlay is none { event.prevent_default() }
+  if game.overlay is not none { return }
+  event.prevent_default()
+
+  // The name's field may have the keys, and gives them back.
+  if draft.is_open { document.element("canvas#courtyard").focus(prevent_scroll: true) }
 }

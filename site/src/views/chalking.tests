@@ -112,6 +112,15 @@ test "typing a name sets nothing off, and Paint it begins a round of just that d
   expect tab.is_focused(canvas()) and tab.is_visible("400 ml")
 }
 
+test "a click beside the name's field gives the keys back to the chalk" {
+  tab = open_chalking()
+  chalk_line(tab)
+  tab.type("Name", "Pram")
+  tab.click(each("Undo", css("h1")))
+  tab.press("space")
+  expect tab.value("Name") == "Pram" and tab.is_focused(canvas())
+}
+
 test "a name stops at 24 characters, and a blank one is My design" {
   tab = open_chalking()
   chalk_line(tab)
