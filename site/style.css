@@ -100,7 +100,7 @@ h1, h2, h3 { font-family: var(--font-heading); font-weight: 600; color: var(--in
   grid-area: panel;
   display: flex;
   flex-direction: column;
-  gap: 16px;
+  gap: 12px;
   min-height: 0;
   margin: -4px;
   padding: 4px;
@@ -182,7 +182,6 @@ h1, h2, h3 { font-family: var(--font-heading); font-weight: 600; color: var(--in
 
 /* On a phone, either way up, the shutter comes first so that it's in reach without scrolling. */
 @media (max-aspect-ratio: 1 / 1), (max-height: 520px) {
-  .panel { gap: 12px }
   .actions { order: -2 }
   .score, .supply, .name { order: -1 }
   .total strong { font-size: 1.8rem }
@@ -238,6 +237,7 @@ dialog.developed > * { margin: 0 }
 .choices button { flex: 1 1 40% }
 .choices :is(.primary, .ghost, button:first-child) { flex-basis: 100% }
 
+.choices.own button:not(.ghost) { flex-basis: 100% }
 .choices.own .ghost { flex-basis: 40%; padding-inline: 4px }
 
 .reckoning { display: grid; gap: 4px; font-variant-numeric: tabular-nums }
@@ -297,7 +297,7 @@ dialog > header h2 { font-size: 1.6rem }
 .my-designs { margin-top: 32px; outline: none }
 .my-designs h3 { margin-bottom: 16px; font-size: 1.3rem }
 .my-designs .blank .sketch { max-width: 90% }
-.my-designs .caption { height: auto; min-height: 42px }
+.my-designs .caption { height: auto; min-height: 42px; padding-block: 4px }
 .my-designs .title { overflow-wrap: anywhere }
 .page-buttons { display: flex; flex-wrap: wrap; justify-content: space-between; gap: 4px; padding-bottom: 8px }
 .shown-link { order: 1; flex-basis: 100%; min-width: 0; font-size: 0.8rem }

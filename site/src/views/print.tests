@@ -1,5 +1,6 @@
 import test_tabs { BrowserTab, TestColor, css, role, wait }
 import ../player { dab, figures_in, open_game, paint_circle, put_brush_aside }
+import ../rules/drags { line_at }
 
 with test_tabs
 
@@ -127,8 +128,8 @@ test "with no star, Keep painting is as wide as the other buttons" {
 test "a photograph's buttons fill each of their rows, whichever of them there are" {
   set_time_limit(120s)
   tab = open_game()
-  (title, has_star) = each(("Circle", false), ("Circle", true), ("Forever", false))
-  tab.click(title)
+  (title, has_star) = each(("Circle", false), ("Circle", true), ("Forever", false), ("Line", false))
+  if title == "Line" { tab.visit(player.address_of(line_at(360))) } else { tab.click(title) }
   if has_star { paint_circle(tab, degrees: 180) }
   tab.click("Take the photograph")
   expect (tab.count(css("dialog .earned")) > 0) == has_star
