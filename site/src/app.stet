@@ -114,5 +114,7 @@ fn keep_focus(event: PointerEvent) {
   event.prevent_default()
 
   // The name's field may have the keys, and gives them back.
-  if draft.is_open { document.element("canvas#courtyard").focus(prevent_scroll: true) }
+  if draft.is_open {
+    document.element("canvas#courtyard").focus(prevent_scroll: true)
+  }
 }
