@@ -1,8 +1,9 @@
 // What a player does in passing costs them neither their album, their painting nor their chalking.
 import test_tabs { BrowserTab, css, wait }
 import ./player { dab, figures_in, open_game }
+import ./rules/drags { line_at }
 import ./rules/places { Place }
-import ./shots { shot_with, store_album }
+import ./shots { designs_text, page_scoring, shot_with, store_album, store_designs }
 
 with test_tabs
 
@@ -77,12 +78,16 @@ test "only a better photograph changes the saved album" {
   pages = Place.all.map(place => (place, shot_with(place, 3000, 0)))
   store_album(tab, pages)
   store_album(tab, pages[..2], area: :local)
+  designs = [page_scoring(line_at(360), 700)]
+  store_designs(tab, designs)
   saved = saved_albums(tab)
   dab(tab, 285.0, 360.0)
   for errand in Errand.all {
     run(tab, errand)
     expect (errand, saved_albums(tab) == saved) == (errand, true)
   }
+
+  expect tab.stored(:unsent, "courtyard-designs") == designs_text(designs)
 
   for button in ["Start over", "Cat", "Show me", "Take the brush"] { tab.click(button) }
   tab.run_random_steps(20)
