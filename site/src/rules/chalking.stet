@@ -123,7 +123,9 @@ pub fn Chalking.covers(self, bucket: Vector) -> List<Bool> {
 
   claim every cell in 0..cell_count {
     result[cell]
-      == (takes_chalk(cell, bucket) and any stroke in @strokes { is_along(cell, stroke.spots) })
+      == (cell >= 2400
+        and grid.center_of(cell).distance_to(bucket) > 46.0
+        and any stroke in @strokes { is_along(cell, stroke.spots) })
   }
 
   // No part of a design is hidden by a prompt, or out of the brush's reach.
