@@ -12,9 +12,9 @@ pub Page is Json { own as "design" }
 
 // The oldest page comes first.
 pub type Folio { pub readonly pages: List<Page> }
-  // Unless it's deleted, a design keeps its page, its name and its strokes, and its photograph
-  // gives way only to a better one.
-  claim every method except [delete] {
+  // Unless it's deleted or touched up, a design keeps its page, its name and its strokes, and its
+  // photograph gives way only to a better one.
+  claim every method except [delete, touch_up] {
     @pages.size >= old @pages.size
       and every number, was in old @pages { @pages[number].follows(was) }
   }
@@ -53,6 +53,19 @@ pub fn Folio.keep(edit self, own: OwnDesign) -> OwnDesign {
   if @find(own) is some(number) { return @pages[number].own }
   if not @is_full() { @pages.push(Page { own }) }
   own
+}
+
+// Puts `own` on the page of `original`, unless that has gone or another page has this design.
+// Returns the design to paint, as `keep` does.
+pub fn Folio.touch_up(edit self, original: OwnDesign, own: OwnDesign) -> OwnDesign {
+  require own.place == original.place
+
+  if @find(original) is some(number) and (own.is_same_as(original) or not @has(own)) {
+    @pages[number].own = own
+    return own
+  }
+
+  @keep(own)
 }
 
 // Keeps a photograph that was painted for `own`, if that has a page and this beats what's there.

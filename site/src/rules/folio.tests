@@ -55,6 +55,50 @@ fn three_pages() -> Folio {
   Folio { pages: [pages[0], Page { own: pages[1].own }, pages[2]] }
 }
 
+fn dotted(y: Int, name: Str = "Dotted") -> OwnDesign {
+  designed(name, [[(300, y), (700, y)], [(500, 600)]])
+}
+
+test "touching up changes a page's name and strokes, and leaves its place and its photograph" {
+  var folio = three_pages(), expected = three_pages().pages
+  number = each(0..3)
+  y = 200 + 100 * number
+  own = each(line_at(y, name: "Renamed"), designed("Line", [[(700, y), (300, y)]]), dotted(y))
+  expect folio.touch_up(line_at(y), own) == own
+  expected[number].own = own
+  expect folio.pages == expected
+}
+
+test "touching a design up into another page's changes neither" {
+  var folio = three_pages()
+  expect folio.touch_up(line_at(300), line_at(each(200, 400), name: "Other")).name == "Line"
+  expect folio == three_pages()
+}
+
+test "with twelve kept, a touch-up is saved only if its page is still there" {
+  var folio = Folio()
+  for number in 0..12 { _ = folio.keep(line_at(100 + 8 * number, name: "{number}")) }
+  twelve = copy folio
+  expect folio.touch_up(line_at(360), dotted(360)) == dotted(360) and folio == twelve
+  _ = folio.touch_up(line_at(100), dotted(100))
+  expect names_in(folio) == ["Dotted"] + names_in(twelve)[1..]
+  folio.delete(line_at(108))
+  _ = folio.touch_up(line_at(108), dotted(108, name: "Back"))
+  expect names_in(folio) == ["Dotted"] + names_in(twelve)[2..] + ["Back"]
+}
+
+test "after a touch-up, a photograph has to beat what the old one scores by the new cells" {
+  var folio = Folio()
+  (line, longer) = (line_at(360), designed("Longer", [[(300, 360), (700, 360)], [(500, 200)]]))
+  _ = folio.keep(longer)
+
+  // The dot's 112 cells come first, and are spills once it's gone.
+  expect folio.offer(longer, shot_for(longer, 412))
+  _ = folio.touch_up(longer, line)
+  expect not folio.offer(longer, shot_for(longer, 1424))
+  expect not folio.offer(line, shot_for(line, 188)) and folio.offer(line, shot_for(line, 189))
+}
+
 test "designs read back as they were saved" {
   text = json.encode(three_pages())
   expect read_whole(text) == three_pages() and salvage(text) == Folio()
