@@ -299,7 +299,8 @@ dialog > header h2 { font-size: 1.6rem }
 .my-designs .blank .sketch { max-width: 90% }
 .my-designs .caption { height: auto; min-height: 42px; padding-block: 4px }
 .my-designs .title { overflow-wrap: anywhere }
-.page-buttons { display: flex; flex-wrap: wrap; justify-content: space-between; gap: 4px; padding-bottom: 8px }
+.page-buttons { display: flex; flex-wrap: wrap; gap: 4px; padding-bottom: 8px }
+.page-buttons button { flex: 1 1 40% }
 .shown-link { order: 1; flex-basis: 100%; min-width: 0; font-size: 0.8rem }
 
 /* At the bottom of a phone's screen, a toast would cover the buttons. */

@@ -36,6 +36,7 @@ claim never uses Reservoir.soak_up except [Round.step]
 claim never uses Storage.set except [
   keepsakes.offer,
   keepsakes.keep,
+  keepsakes.touch_up,
   keepsakes.offer_own,
   keepsakes.delete,
   sounds.save_setting,
@@ -59,6 +60,7 @@ view Page() {
     picker.Picker,
     album.Leaf,
     own_pages.PaintOwnButton,
+    own_pages.TouchUpButton,
     print.Choices,
     panel.Actions,
     panel.ChalkButton,
@@ -78,6 +80,7 @@ view Page() {
     picker.Picker,
     album.Leaf,
     own_pages.PaintOwnButton,
+    own_pages.TouchUpButton,
     print.Choices,
     sharing.open_link,
   ]

@@ -1,7 +1,7 @@
 // The design that the player is chalking, if there is one.
 import ./rules/brush { Hand }
 import ./rules/chalk { Chalk }
-import ./rules/own_design
+import ./rules/own_design { OwnDesign }
 
 var chalk: Chalk? = none
 pub live chalking = @chalk?.chalking
@@ -10,8 +10,17 @@ pub live is_open = @chalk is not none
 // The name as it has been typed.
 pub var name = ""
 
+// The kept design that's being touched up, whose page "Paint it" saves on.
+pub var original: OwnDesign? = none
+
 pub fn open() {
   if @chalk is none { @chalk = Chalk() }
+}
+
+pub fn open_from(own: OwnDesign) {
+  @chalk = Chalk.after(own.chalking)
+  @name = own.name
+  @original = own
 }
 
 pub fn follow(hand: Hand) {
@@ -27,4 +36,5 @@ pub fn rename(typed: Str) { @name = own_design.clipped(typed) }
 pub fn discard() {
   @chalk = none
   @name = ""
+  @original = none
 }

@@ -73,10 +73,21 @@ pub fn begin_chalking() {
   draft.open()
 }
 
+// It's chosen first, so that the chalking is in its courtyard and "Cancel" goes back to it.
+pub fn touch_up(own: OwnDesign) {
+  go_to(:own(own))
+  draft.open_from(own)
+  begin_chalking()
+}
+
 pub fn paint_draft() {
   chalking = draft.chalking else return
   own = OwnDesign.named(@subject.place(), draft.name, chalking) else return
-  keep_and_paint(own)
+  if draft.original is some(original) {
+    go_to(:own(keepsakes.touch_up(original, own)))
+  } else {
+    keep_and_paint(own)
+  }
 }
 
 pub fn keep_and_paint(own: OwnDesign) { go_to(:own(keepsakes.keep(own))) }

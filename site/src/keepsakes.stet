@@ -57,6 +57,14 @@ pub fn keep(own: OwnDesign) -> OwnDesign {
   })
 }
 
+pub fn touch_up(original: OwnDesign, own: OwnDesign) -> OwnDesign {
+  others = stray_designs()
+  @saved_designs.change(kept => {
+    kept.take_in(others)
+    kept.touch_up(original, own)
+  })
+}
+
 pub fn offer_own(own: OwnDesign, shot: Shot) -> Bool {
   others = stray_designs()
   @saved_designs.change(kept => {

@@ -117,3 +117,33 @@ pub fn download_by(tab: BrowserTab, button: Str) -> TestFile {
   expect tab.downloads().size == earlier + 1
   tab.downloads()[earlier]
 }
+
+// Each page's name, with its score if it has a photograph.
+pub fn pages_in(tab: BrowserTab) -> List<Text> {
+  tab.click("Album")
+  pages = tab.texts(css(".my-designs .title, .my-designs .best"))
+  tab.click("Close")
+  pages
+}
+
+pub fn saved_in(tab: BrowserTab) -> Text? { tab.stored(:unsent, "courtyard-designs") }
+
+pub fn delete(tab: BrowserTab, name: Str, answer: Str = "Delete") {
+  tab.click("Album")
+  tab.click("Delete {name}")
+  tab.click(css(".confirm button", text: answer))
+  tab.click("Close")
+}
+
+pub fn photographed_score(tab: BrowserTab) -> Int {
+  tab.click("Take the photograph")
+  figures_in(tab, ".final dd")[0]
+}
+
+// What the link adds to the page's address.
+pub fn copied_part(tab: BrowserTab) -> Text {
+  link = tab.copied() else panic("nothing was copied")
+  (page, some(part)) = link.cut('#') else panic("it has no design")
+  expect page.starts_with("http") and page.ends_with("/") and tab.is_visible("Link copied.")
+  "#{part}"
+}

@@ -1,6 +1,7 @@
 import test_tabs { BrowserTab, css, open_tab, wait }
 import ./player {
-  address_of, dab, figures_in, looks_wet, open_design, open_game, paint_line, redness_at, title_of,
+  address_of, copied_part, dab, figures_in, looks_wet, open_design, open_game, paint_line,
+  redness_at, title_of,
 }
 import ./rules/drags { designed, line_at }
 
@@ -94,14 +95,6 @@ test "the cloud passes over a design in the umbrella's courtyard" {
   expect redness_at(tab, 60.0, 300.0) < 175 and redness_at(tab, 600.0, 220.0) > 210
   wait(25s)
   expect redness_at(tab, 60.0, 300.0) > 210 and redness_at(tab, 600.0, 220.0) < 175
-}
-
-// What the link adds to the page's address.
-fn copied_part(tab: BrowserTab) -> Text {
-  link = tab.copied() else panic("nothing was copied")
-  (page, some(part)) = link.cut('#') else panic("it has no design")
-  expect page.starts_with("http") and page.ends_with("/") and tab.is_visible("Link copied.")
-  "#{part}"
 }
 
 test "a copied link gives a friend the same design, and its maker no second page" {

@@ -15,6 +15,9 @@ pub type Chalk { pub readonly chalking: Chalking = Chalking(), contact: Contact 
 
 pub fn Chalk.new() -> Chalk { Chalk {} }
 
+// Goes on from strokes that have been chalked already.
+pub fn Chalk.after(chalking: Chalking) -> Chalk { Chalk { chalking } }
+
 pub fn Chalk.follow(edit self, hand: Hand) {
   // The hand never takes a stroke away, or changes any but the last.
   claim @chalking.strokes.size >= old @chalking.strokes.size

@@ -47,6 +47,7 @@ view OwnLeaf(page: Page) {
     </div>
     <div class="page-buttons">
       <PaintOwnButton own={own}/>
+      <TouchUpButton own={own}/>
       <CopyLink own={own} class="ghost small" aria-label="Copy link to {own.name}"/>
       <button class="ghost small" aria-label="Delete {own.name}" on.click={ask_to_delete(own)}>
         "Delete"
@@ -58,6 +59,12 @@ view OwnLeaf(page: Page) {
 view PaintOwnButton(own: OwnDesign) {
   <button class="small" aria-label="Paint {own.name}" on.click={game.go_to(:own(own))}>
     <Icon name={icons.brush}/>"Paint"
+  </button>
+}
+
+view TouchUpButton(own: OwnDesign) {
+  <button class="small" aria-label="Touch up {own.name}" on.click={game.touch_up(own)}>
+    <Icon name={icons.pencil}/>"Touch up"
   </button>
 }
 

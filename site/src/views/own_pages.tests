@@ -1,6 +1,7 @@
-import test_tabs { BrowserTab, css, wait }
+import test_tabs { css }
 import ../player {
-  address_of, chalk, dab, figures_in, open_chalking, open_design, open_game, paint_line, title_of,
+  address_of, chalk, dab, delete, figures_in, open_chalking, open_design, open_game, pages_in,
+  paint_line, photographed_score, saved_in, title_of,
 }
 import ../rules/drags { designed, line_at }
 import ../shots { designs_text, page_scoring, shot_with, store_album, store_designs }
@@ -9,28 +10,6 @@ with test_tabs
 
 const not_kept = "Not kept: you already have 12 designs."
 const apology = "Some saved photographs couldn't be read."
-
-// Each page's name, with its score if it has a photograph.
-fn pages_in(tab: BrowserTab) -> List<Text> {
-  tab.click("Album")
-  pages = tab.texts(css(".my-designs .title, .my-designs .best"))
-  tab.click("Close")
-  pages
-}
-
-fn saved_in(tab: BrowserTab) -> Text? { tab.stored(:unsent, "courtyard-designs") }
-
-fn delete(tab: BrowserTab, name: Str, answer: Str = "Delete") {
-  tab.click("Album")
-  tab.click("Delete {name}")
-  tab.click(css(".confirm button", text: answer))
-  tab.click("Close")
-}
-
-fn photographed_score(tab: BrowserTab) -> Int {
-  tab.click("Take the photograph")
-  figures_in(tab, ".final dd")[0]
-}
 
 test "a design and its best photograph outlast a reload, and earn none of the 24 stars" {
   set_time_limit(120s)

@@ -1,0 +1,182 @@
+// Touching up a design that has been kept.
+import test_tabs { BrowserTab, css, open_tab }
+import ./player {
+  address_of, cells_chalked, chalk, copied_part, dab, delete, figures_in, open_game, pages_in,
+  photographed_score, saved_in, title_of,
+}
+import ./rules/drags { designed, line_at }
+import ./rules/folio { Page }
+import ./rules/own_design { OwnDesign }
+import ./rules/places { Place }
+import ./shots { page_scoring, store_designs }
+
+with test_tabs
+
+const line: List<(Int, Int)> = [(300, 360), (700, 360)]
+const dot: List<(Int, Int)> = [(500, 200)]
+
+fn dotted(name: Str, place: Place = :circle) -> OwnDesign {
+  designed(name, [line, dot], place: place)
+}
+
+// The oldest comes first, and none has a photograph.
+fn open_with(designs: [OwnDesign]) -> BrowserTab {
+  tab = open_game()
+  store_designs(tab, designs.map(own => Page { own }))
+  tab
+}
+
+fn touch_up(tab: BrowserTab, name: Str) {
+  tab.click("Album")
+  tab.click("Touch up {name}")
+}
+
+fn copy_address(tab: BrowserTab, name: Str) -> Text {
+  tab.click("Album")
+  tab.click("Copy link to {name}")
+  address = "/{copied_part(tab)}"
+  tab.click("Close")
+  address
+}
+
+fn score_in(tab: BrowserTab) -> List<Int> { figures_in(tab, ".total") }
+
+test "renaming a design keeps its page and its photograph, and its old link finds that page" {
+  set_time_limit(120s)
+  tab = player.open_chalking()
+  chalk(tab, line)
+  tab.type("Name", "Lien")
+  tab.click("Paint it")
+  old_link = copy_address(tab, "Lien")
+  dab(tab, 500.0, 360.0)
+  score = photographed_score(tab)
+  tab.click("Keep painting")
+  before = saved_in(tab) else panic("it was kept")
+  touch_up(tab, "Lien")
+  expect cells_chalked(tab) == 1312 and tab.is_visible("4,600 units, 39 strokes")
+  expect tab.value("Name") == "Lien" and title_of(tab) == "Touch up your design"
+  tab.type("Name", "Line")
+  tab.click("Paint it")
+  expect title_of(tab) == "Line"
+  tab.reload()
+  expect score > 0 and pages_in(tab) == ["Line", "{score}"]
+  expect saved_in(tab) == before.replace("{line_at(360, name: "Lien")}", "{line_at(360)}")
+  tab.visit(old_link)
+  expect title_of(tab) == "Line" and pages_in(tab) == ["Line", "{score}"]
+}
+
+test "a touched-up page keeps its place, and its old and new links each hold their own cells" {
+  set_time_limit(120s)
+  tab = open_with([line_at(120, name: "A"), line_at(360, name: "B"), line_at(500, name: "C")])
+  old_link = copy_address(tab, "B")
+  touch_up(tab, "B")
+  chalk(tab, dot)
+  tab.click("Paint it")
+  expect score_in(tab) == [0, 1424]
+  tab.reload()
+  expect pages_in(tab) == ["C", "B", "A"]
+  for (link, cells) in [(copy_address(tab, "B"), 1424), (old_link, 1312)] {
+    friend = open_tab(link, browser: "friend of {cells}")
+    expect title_of(friend) == "B" and score_in(friend) == [0, cells]
+    friend.close()
+  }
+}
+
+test "touching up is in the design's courtyard, undoes its strokes, and saves nothing if canceled" {
+  set_time_limit(120s)
+  tab = open_with([dotted("Old", place: :umbrella)])
+  before = saved_in(tab)
+  tab.click("Fish")
+  touch_up(tab, "Old")
+  expect tab.has_text(css(".place"), "Umbrella's courtyard") and cells_chalked(tab) == 1424
+  tab.click("Undo")
+  expect cells_chalked(tab) == 1312
+  tab.click("Undo")
+  expect cells_chalked(tab) == 0 and tab.is_disabled("Paint it")
+  tab.type("Name", "New")
+  expect saved_in(tab) == before
+  tab.click("Cancel")
+  expect title_of(tab) == "Old" and score_in(tab) == [0, 1424]
+  expect tab.is_visible("This was chalked in Umbrella's courtyard.")
+  expect saved_in(tab) == before and tab.stored_keys(:unsent) == ["courtyard-designs"]
+}
+
+test "with twelve kept, the oldest can be touched up, and is still the last" {
+  set_time_limit(120s)
+  others = List.filled_by(11, n => line_at(100 + 8 * n, name: "No {n}"))
+  tab = open_with([line_at(360)] + others)
+  touch_up(tab, "Line")
+  chalk(tab, [(500, 160), (500, 560)])
+  tab.click("Paint it")
+  expect score_in(tab) == [0, 2480] and not tab.has_text(css(".panel"), "Not kept")
+  tab.reload()
+  expect pages_in(tab) == others.reversed().map(own => own.name) + ["Line"]
+  for button in ["Album", "Paint Line"] { tab.click(button) }
+  expect score_in(tab) == [0, 2480]
+}
+
+test "a tap adds nothing to a design of 40 strokes until Undo" {
+  strokes: List<List<(Int, Int)>> =
+    List.filled_by(40, number => if number < 39 { [(300, 360)] } else { line })
+  tab = open_with([designed("Forty", strokes)])
+  touch_up(tab, "Forty")
+  chalk(tab, dot)
+  expect cells_chalked(tab) == 1312 and tab.is_visible("4,600 units, 0 strokes")
+  tab.click("Undo")
+  chalk(tab, dot)
+  expect cells_chalked(tab) == 224 and tab.is_visible("5,000 units, 0 strokes")
+}
+
+test "a design that's touched up into another page's begins that one, and changes neither" {
+  tab = open_with([line_at(360, name: "Plain"), dotted("Dotted")])
+  before = saved_in(tab)
+  touch_up(tab, "Dotted")
+  for button in ["Undo", "Paint it"] { tab.click(button) }
+  expect title_of(tab) == "Plain" and saved_in(tab) == before
+}
+
+test "if its page is deleted meanwhile, the chalking stays, and is kept as the newest" {
+  set_time_limit(120s)
+  tab = open_with([line_at(360), line_at(500, name: "Other")])
+  touch_up(tab, "Line")
+  chalk(tab, dot)
+  delete(tab, "Line")
+  expect cells_chalked(tab) == 1424 and pages_in(tab) == ["Other"]
+  tab.click("Paint it")
+  expect score_in(tab) == [0, 1424] and pages_in(tab) == ["Line", "Other"]
+}
+
+test "a photograph stays on its page, and is scored by the new cells" {
+  set_time_limit(120s)
+  tab = open_game()
+
+  // The dot's 112 cells are wet, and 300 of the line's.
+  store_designs(tab, [page_scoring(dotted("Mine"), 412)])
+  before = saved_in(tab)
+  touch_up(tab, "Mine")
+  for button in ["Undo", "Paint it"] { tab.click(button) }
+  tab.reload()
+  expect pages_in(tab) == ["Mine", "188"]
+  touch_up(tab, "Mine")
+  chalk(tab, dot)
+  tab.click("Paint it")
+  expect pages_in(tab) == ["Mine", "412"] and saved_in(tab) == before
+}
+
+test "Touch up replaces other chalking, and Chalk your own never saves on a kept page" {
+  set_time_limit(120s)
+  tab = open_with([line_at(360, name: "A"), dotted("B")])
+  for name in ["B", "A", "A"] {
+    touch_up(tab, name)
+    expect tab.value("Name") == name and tab.is_focused(player.canvas())
+    expect cells_chalked(tab) == if name == "A" { 1312 } else { 1424 }
+    chalk(tab, [(800, 600)])
+    tab.type("Name", "Typed")
+  }
+
+  for button in ["Cancel", "Chalk your own"] { tab.click(button) }
+  expect title_of(tab) == "Chalk your own" and cells_chalked(tab) == 0
+  chalk(tab, [(300, 500), (700, 500)])
+  tab.click("Paint it")
+  expect pages_in(tab) == ["My design", "B", "A"]
+}
