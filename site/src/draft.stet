@@ -23,6 +23,8 @@ pub fn open_from(own: OwnDesign) {
   @original = own
 }
 
+pub fn forget_original() { @original = none }
+
 pub fn follow(hand: Hand) {
   if edit @chalk is some(chalk) { chalk.follow(hand) }
 }

@@ -236,6 +236,13 @@ fn tick_for_player() {
   }
 }
 
+// A page is found by its cells, so once it has gone, a later page could be mistaken for it.
+task forget_deleted_page {
+  run while draft.original is some(own) and not keepsakes.designs.has(own)
+
+  draft.forget_original()
+}
+
 // A button that's let go in another window is never reported.
 task let_go_on_leaving {
   loop {

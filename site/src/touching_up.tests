@@ -1,4 +1,5 @@
 // Touching up a design that has been kept.
+import json
 import test_tabs { BrowserTab, css, open_tab }
 import ./player {
   address_of, cells_chalked, chalk, copied_part, dab, delete, figures_in, open_game, pages_in,
@@ -8,7 +9,7 @@ import ./rules/drags { designed, line_at }
 import ./rules/folio { Page }
 import ./rules/own_design { OwnDesign }
 import ./rules/places { Place }
-import ./shots { page_scoring, store_designs }
+import ./shots { designs_text, page_scoring, store_designs }
 
 with test_tabs
 
@@ -179,4 +180,117 @@ test "Touch up replaces other chalking, and Chalk your own never saves on a kept
   chalk(tab, [(300, 500), (700, 500)])
   tab.click("Paint it")
   expect pages_in(tab) == ["My design", "B", "A"]
+}
+
+type FirstSave = rename | new_strokes | new_design | better_photograph
+
+test "whatever is saved first, a character that one design has lost costs the next nothing" {
+  set_time_limit(180s)
+  tab = open_game()
+  pages = [(200, "A", 1), (300, "B", 2), (400, "C", 3)].map(
+    ((y, name, score)) => page_scoring(line_at(y, name: name), score)
+  )
+  (whole, second) = (designs_text(pages), json.encode(pages[1]))
+  start = whole.find_bytes(second) else panic("it's there")
+
+  // The character is in its link, is in its photograph, or is its last brace.
+  (offset, left) = each<(Int, List<Text>)>((20, []), (900, ["B"]), (second.size - 1, ["B"]))
+  tab.store(:unsent, "courtyard-designs", "{whole[..start + offset]}{whole[start + offset + 1..]}")
+  tab.reload()
+  var expected: List<Text> = ["C", "3"] + left
+  match each(FirstSave.all) {
+    :rename => {
+      touch_up(tab, "A")
+      tab.type("Name", "Renamed")
+      tab.click("Paint it")
+      expected += ["Renamed", "1"]
+    }
+    :new_strokes => {
+      touch_up(tab, "A")
+      chalk(tab, [(500, 600)])
+      tab.click("Paint it")
+      expected += ["A", "1"]
+    }
+    :new_design => {
+      tab.click("Chalk your own")
+      chalk(tab, [(300, 500), (700, 500)])
+      tab.click("Paint it")
+      expected = ["My design"] + expected + ["A", "1"]
+    }
+    :better_photograph => {
+      for button in ["Album", "Paint A"] { tab.click(button) }
+      dab(tab, 500.0, 200.0)
+      expected += ["A", "{photographed_score(tab)}"]
+      expect tab.is_visible("Your best here")
+      tab.click("Keep painting")
+    }
+  }
+
+  expect pages_in(tab) == expected
+  tab.reload()
+  expect pages_in(tab) == expected and (saved_in(tab) else "").contains(json.encode(pages[2]))
+}
+
+test "Paint it keeps what another tab has saved meanwhile, even if this one hasn't heard of it" {
+  set_time_limit(120s)
+  tab = open_with([line_at(200, name: "A"), line_at(360, name: "B")])
+  touch_up(tab, "B")
+  chalk(tab, dot)
+
+  // A is deleted, B is renamed and photographed, and C is kept.
+  pages = [page_scoring(line_at(360, name: "Renamed"), 900), Page { own: line_at(500, name: "C") }]
+  tab.store(:unsent, "courtyard-designs", designs_text(pages), is_heard: each(true, false))
+  tab.click("Paint it")
+  expect saved_in(tab) == designs_text([Page { ..pages[0], own: dotted("B") }, pages[1]])
+}
+
+test "two tabs that give one design different strokes both keep theirs" {
+  set_time_limit(120s)
+  (first, second) = (open_with([line_at(360)]), open_game())
+  for (tab, name, y) in [(first, "First", 200), (second, "Second", 500)] {
+    touch_up(tab, "Line")
+    chalk(tab, [(500, y)])
+    tab.type("Name", name)
+  }
+
+  for tab in [first, second] { tab.click("Paint it") }
+  expect pages_in(first) == ["Second", "First"]
+}
+
+test "once its page is deleted, a touch-up leaves alone a new page that has the same cells" {
+  set_time_limit(120s)
+  tab = open_with([line_at(360, name: "Mine")])
+  touch_up(tab, "Mine")
+  chalk(tab, dot)
+  delete(tab, "Mine")
+  _ = player.open_design(line_at(360, name: "A friend's"))
+  tab.click("Paint it")
+  expect pages_in(tab) == ["Mine", "A friend's"]
+}
+
+test "a touch-up holds on to its page while another tab mends or damages the saved text" {
+  set_time_limit(120s)
+  tab = open_game()
+  tab.store(:unsent, "courtyard-designs", "{designs_text([Page { own: line_at(360) }])}x")
+  tab.reload()
+  touch_up(tab, "Line")
+  chalk(tab, dot)
+  player.open_design(line_at(500, name: "Other")).close()
+  expect pages_in(tab) == ["Other", "Line"]
+  tab.store(:unsent, "courtyard-designs", "{saved_in(tab) else ""}x")
+  expect pages_in(tab) == ["Other", "Line"]
+  tab.click("Paint it")
+  expect saved_in(tab)
+    == designs_text([dotted("Line"), line_at(500, name: "Other")].map(own => Page { own }))
+}
+
+test "with no room to save it, a touch-up can still be painted, and the page stays as it was" {
+  tab = open_with([line_at(360)])
+  before = saved_in(tab)
+  tab.set_storage_full(true)
+  touch_up(tab, "Line")
+  chalk(tab, dot)
+  tab.click("Paint it")
+  expect score_in(tab) == [0, 1424] and saved_in(tab) == before
+  expect tab.is_visible("Your changes couldn't be saved on this device.")
 }

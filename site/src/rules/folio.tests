@@ -136,3 +136,18 @@ test "damage costs only the designs and the photographs that it touches" (
     if page.best is some(shot) { expect shot.photo.tally(page.own.design()).hits > 0 }
   }
 }
+
+test "whichever character the second page loses, the first and the third are found whole" {
+  set_time_limit(120s)
+  pages = [200, 300, 400].map(y => Page { own: line_at(y), best: shot_for(line_at(y), y) })
+  (text, second) = (json.encode(Folio { pages }), json.encode(pages[1]))
+  start = text.find_bytes(second) else panic("it's there")
+
+  // The rest is the middle of its photograph. The commas on each side are tried too.
+  for at in start - 1..=start + second.size {
+    if start + 100 < at < start + second.size - 30 { continue }
+    damaged = "{text[..at]}{text[at + 1..]}"
+    found = read_whole(damaged) else salvage(damaged) else panic("one of them reads any text")
+    expect found.pages.first() == pages[0] and found.pages.last() == pages[2]
+  }
+}
