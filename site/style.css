@@ -295,6 +295,7 @@ dialog > header h2 { font-size: 1.6rem }
 .caption .title { margin-inline: 4px auto; font: italic 1.05rem var(--font-heading) }
 
 .my-designs { margin-top: 32px; outline: none }
+.my-designs, .page-buttons { scroll-margin-block: 8px }
 .my-designs h3 { margin-bottom: 16px; font-size: 1.3rem }
 .my-designs .blank .sketch { max-width: 90% }
 .my-designs .caption { height: auto; min-height: 42px; padding-block: 4px }

@@ -1,10 +1,12 @@
 // What has to be in view, in any window from 320 by 480 or 568 by 320 up.
-import test_tabs { BoundingBox, BrowserTab, css, wait }
+import test_tabs { BoundingBox, BrowserTab, css, role, wait }
 import ./player { canvas, open_game }
 import ./rules/courtyard { bucket_radius }
+import ./rules/drags { line_at }
 import ./rules/grid
 import ./rules/places { Place }
 import ./rules/vector { Vector, at }
+import ./shots { page_scoring, store_designs }
 
 with test_tabs
 
@@ -240,4 +242,42 @@ test "chalking begins with the courtyard and its buttons in view, and a stroke m
   expect first_hint.y + first_hint.height <= courtyard.y + 40.0 * scale
   expect not tab.overflows_horizontally(css("html"))
     and not tab.overflows_horizontally(css(".panel"))
+}
+
+test "My designs brings the newest page into view, and Touch up the courtyard and its buttons" {
+  set_time_limit(180s)
+  tab = open_game()
+  (width, height) = each((320, 480), (390, 664), (844, 390), (568, 320), (1366, 800))
+  tab.resize(width, height)
+  name = each("Newest", "W".repeat(24))
+  designs = [line_at(200, name: "A"), line_at(300, name: "B"), line_at(400, name: name)]
+  store_designs(tab, designs.map(own => page_scoring(own, 1200)))
+  tab.click("Album")
+  album = tab.bounding_box(css(".album"))
+  expect is_within(album, window_of(width, height))
+  expect is_within(tab.bounding_box(role(:button, "My designs")), album) and tab.is_focused("Close")
+  tab.click("My designs")
+  wait(400ms)
+  page = tab.bounding_box(css(".my-designs li", showing: name))
+  expect not tab.overflows_horizontally(css(".album"))
+
+  // In the shortest window a page can be taller than the album, and its picture is then cut off.
+  expect is_within(page, album) or height == 320
+  for button in ["Save", "Paint", "Touch up", "Copy link to", "Delete"] {
+    box = tab.bounding_box("{button} {name}")
+    expect is_within(box, page) and is_within(box, album)
+    expect not tab.overflows_horizontally("{button} {name}")
+  }
+
+  tab.click("Touch up {name}")
+  expect_ready_to_chalk(tab, width, height)
+}
+
+test "with none kept, My designs leads to the words that say so, and takes the focus there" {
+  tab = open_game()
+  tab.resize(320, 480)
+  for button in ["Album", "My designs"] { tab.click(button) }
+  wait(400ms)
+  expect is_within(tab.bounding_box(css(".my-designs")), tab.bounding_box(css(".album")))
+  expect tab.is_focused(css(".my-designs"))
 }

@@ -3,7 +3,7 @@ import ../game
 import ../keepsakes
 import ../rules/photo { star_percents }
 import ../rules/places { Place }
-import ./own_pages { MyDesigns }
+import ./own_pages { MyDesigns, MyDesignsButton }
 import ./heading { DialogHeading }
 import ./modal { Modal }
 import ./picker { Sketch }
@@ -21,6 +21,7 @@ pub view AlbumDialog() {
         "{@stars} of {Place.all.size * star_percents.size} stars"
       }
     </DialogHeading>
+    <MyDesignsButton/>
     if keepsakes.is_damaged {
       <p class="damaged" role="status">"Some saved photographs couldn't be read."</p>
     }

@@ -13,7 +13,7 @@ import ./stars { Stars }
 pub view MyDesigns() {
   live pages = keepsakes.designs.pages.reversed()
 
-  <section class="my-designs" aria-label="My designs" tabindex="-1">
+  <section id="my-designs" class="my-designs" aria-label="My designs" tabindex="-1">
     <h3>"My designs"</h3>
     if @pages.is_empty() {
       <p>
@@ -21,13 +21,26 @@ pub view MyDesigns() {
       </p>
     } else {
       <ul>
-        for page in @pages key page.own { <OwnLeaf page={page}/> }
+        for number, page in @pages key page.own { <OwnLeaf page={page} is_newest={number == 0}/> }
       </ul>
     }
   </section>
 }
 
-view OwnLeaf(page: Page) {
+pub view MyDesignsButton() {
+  <button class="small" on.click={turn_to_my_designs()}>
+    <Icon name={icons.arrow_down}/>"My designs"
+  </button>
+}
+
+// In a window that's too short for it all, the newest page's buttons come before the heading.
+fn turn_to_my_designs() {
+  Window.focus("my-designs")
+  Window.scroll_to("my-designs")
+  Window.scroll_into_view("newest-buttons")
+}
+
+view OwnLeaf(page: Page, is_newest: Bool) {
   own = page.own
 
   <li class="print">
@@ -45,7 +58,7 @@ view OwnLeaf(page: Page) {
         <SaveButton subject={:own(own)} shot={shot}/>
       }
     </div>
-    <div class="page-buttons">
+    <div id={if is_newest { "newest-buttons" } else { none }} class="page-buttons">
       <PaintOwnButton own={own}/>
       <TouchUpButton own={own}/>
       <CopyLink own={own} class="ghost small" aria-label="Copy link to {own.name}"/>
