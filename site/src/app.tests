@@ -209,7 +209,9 @@ test "no screen shows a negative score with a hyphen" {
 test "the help explains chalking and sharing" {
   tab = open_game()
   tab.click("Help")
-  for words in ["Chalk your own", "40 strokes", "Paint it", "keeps twelve", "Copy link"] {
+  for words in [
+    "Chalk your own", "40 strokes", "Paint it", "keeps twelve", "Touch up", "Copy link",
+  ] {
     expect tab.has_text(css(".lessons"), words)
   }
 }
