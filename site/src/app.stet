@@ -49,6 +49,10 @@ claim never uses Folio.delete except [keepsakes.delete]
 // A design is kept only by "Paint it" or a link, so nothing else brings back a deleted one.
 claim never uses Folio.keep except [game.paint_draft, sharing.open_link]
 
+// A kept design's name and strokes are changed only by "Paint it".
+claim never uses Folio.touch_up except [game.paint_draft]
+claim never uses game.paint_draft except [chalking.PaintButton]
+
 // No other shortcut wipes the painting.
 claim before commands.start_over() { commands.shortcut_for returned some(:start_over) }
 

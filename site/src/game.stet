@@ -75,6 +75,8 @@ pub fn begin_chalking() {
 
 // It's chosen first, so that the chalking is in its courtyard and "Cancel" goes back to it.
 pub fn touch_up(own: OwnDesign) {
+  claim never uses Storage.set
+
   go_to(:own(own))
   draft.open_from(own)
   begin_chalking()

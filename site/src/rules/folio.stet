@@ -59,6 +59,36 @@ pub fn Folio.keep(edit self, own: OwnDesign) -> OwnDesign {
 // Returns the design to paint, as `keep` does.
 pub fn Folio.touch_up(edit self, original: OwnDesign, own: OwnDesign) -> OwnDesign {
   require own.place == original.place
+  spec is_new = every page in old @pages { not page.own.is_same_as(own) }
+  spec is_anothers = any page in old @pages {
+    page.own.is_same_as(own) and not page.own.is_same_as(original)
+  }
+
+  claim result.place == own.place and result.design().covers == own.design().covers
+  claim if is_anothers {
+    @pages == old @pages and any page in @pages { page.own == result }
+  } else if old @find(original) is some(number) {
+    result == own and @pages.size == old @pages.size and @pages[number].own == own
+  } else {
+    result == own and @pages == old @pages + if old @pages.size < 12 { [Page { own }] } else { [] }
+  }
+
+  // No page is lost or moved, and none loses its photograph or its courtyard.
+  claim @pages.size >= old @pages.size
+  claim every number, was in old @pages {
+    @pages[number].best == was.best and @pages[number].own.place == was.own.place
+  }
+
+  // Only the page that it came from can change, and it never becomes a second page for a design.
+  claim every number, was in old @pages {
+    @pages[number] == was or (old @find(original) == number and was.own.is_same_as(original))
+  }
+
+  claim if not is_new {
+    every number, page in @pages {
+      number < old @pages.size and page.own.is_same_as(old @pages[number].own)
+    }
+  }
 
   if @find(original) is some(number) and (own.is_same_as(original) or not @has(own)) {
     @pages[number].own = own

@@ -9,7 +9,9 @@ pub view ChalkingPanel(chalking: Chalking) {
   live cells = game.own_cells?.count(is_covered => is_covered) else 0
 
   <hgroup class="place">
-    <h2>if draft.original is none { "Chalk your own" } else { "Touch up your design" }</h2>
+    <h2>
+      if draft.original is none { "Chalk your own" } else { "Touch up your design" }
+    </h2>
     <p>"Draw in {game.subject.place().title}'s courtyard, in the order that you'd paint."</p>
   </hgroup>
   <section class="score" aria-label="Size">
