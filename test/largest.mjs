@@ -1,6 +1,6 @@
 #!/usr/bin/env node
 // Chalks the largest design with a shaky mouse in the built site, and opens its link, with the
-// browser's own clipboard refusing to copy it.
+// browser's own clipboard refusing to copy it. Then touches it up.
 import assert from "node:assert/strict"
 import { address, mouse, play, read, send, until } from "./chromium.mjs"
 
@@ -18,6 +18,14 @@ async function visit(url) {
   await until(`location.href === "about:blank"`)
   await send("Page.navigate", { url })
   await shows(".total")
+}
+
+async function paintOnlyPage() {
+  await click("Album")
+  await shows(".my-designs li")
+  assert.equal(await read(`document.querySelectorAll(".my-designs li").length`), 1)
+  await click("Paint")
+  await until(`!document.querySelector("dialog")`)
 }
 
 // 24 characters, and 319 bytes.
@@ -55,10 +63,22 @@ await play(async () => {
   await until(`location.href === "${address}"`)
   assert.deepEqual([await textOf(".place h2"), await textOf(".total")], [name, total])
   await visit(address)
-  await click("Album")
-  await shows(".my-designs li")
-  assert.equal(await read(`document.querySelectorAll(".my-designs li").length`), 1)
-  await click("Paint")
-  await until(`!document.querySelector("dialog")`)
+  await paintOnlyPage()
   assert.deepEqual([await textOf(".place h2"), await textOf(".total")], [name, total])
+
+  // Touching up has all its chalk used, and saves it on the same page without its last stroke.
+  await click("Album")
+  await click("Touch up")
+  await shows(".name input")
+  assert.equal(await textOf(".chalk dd"), "0 units, 0 strokes")
+  assert.equal(await read(`document.querySelector(".name input").value`), name)
+  await click("Undo")
+  await until(`document.querySelector(".chalk dd").textContent.endsWith(" 1 stroke")`)
+  const smaller = `0 of ${await textOf(".total strong")}`
+  assert.notEqual(smaller, total)
+  await click("Paint it")
+  await shows(".shutter")
+  await visit(address)
+  await paintOnlyPage()
+  assert.deepEqual([await textOf(".place h2"), await textOf(".total")], [name, smaller])
 })
