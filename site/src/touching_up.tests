@@ -164,6 +164,30 @@ test "a photograph stays on its page, and is scored by the new cells" {
   expect pages_in(tab) == ["Mine", "412"] and saved_in(tab) == before
 }
 
+const own_page = "This will get a page of its own, so that the old one keeps its photograph."
+
+test "a line that's touched up to lie lower gets a page of its own, and costs no photograph" {
+  set_time_limit(120s)
+  tab = player.open_design(line_at(360))
+  player.paint_line(tab, 360.0)
+  best = photographed_score(tab).with_commas()
+  tab.click("Keep painting")
+  touch_up(tab, "Line")
+  tab.click("Undo")
+  chalk(tab, [(300, 520), (700, 520)])
+  tab.type("Name", "Lower")
+  notices = tab.texts(css(".notice"))
+  tab.click("Paint it")
+  expect title_of(tab) == "Lower" and score_in(tab) == [0, 1312]
+  dab(tab, 500.0, 520.0)
+  score = photographed_score(tab)
+  tab.reload()
+  expect pages_in(tab) == ["Lower", "{score}", "Line", best] and notices == [own_page]
+  expect copy_address(tab, "Line") == address_of(line_at(360))
+  tab.click("Album")
+  expect tab.count(css(".my-designs [aria-label='3 of 3 stars']")) == 1
+}
+
 test "Touch up replaces other chalking, and Chalk your own never saves on a kept page" {
   set_time_limit(120s)
   tab = open_with([line_at(360, name: "A"), dotted("B")])
