@@ -18,6 +18,12 @@ pub type Folio { pub readonly pages: List<Page> }
     @pages.size >= old @pages.size
       and every number, was in old @pages { @pages[number].follows(was) }
   }
+  // Until its page is deleted, a photograph stays with the courtyard and the cells that it was
+  // painted for, and is lost only to one that beats it on those.
+  claim every method except [delete] {
+    @pages.size >= old @pages.size
+      and every number, was in old @pages { @pages[number].spares_photograph_of(was) }
+  }
 
 pub Folio is Json
 
@@ -29,6 +35,15 @@ spec fn Page.follows(self, was: Page) -> Bool {
     and if was.best is some(earlier) {
       @best is some(now) and (now == earlier or score(@own, now) > score(@own, earlier))
     }
+}
+
+spec fn Page.spares_photograph_of(self, was: Page) -> Bool {
+  if was.best is some(earlier) {
+    @own.place == was.own.place
+      and @own.design().covers == was.own.design().covers
+      and @best is some(now)
+      and (now == earlier or score(was.own, now) > score(was.own, earlier))
+  }
 }
 
 pub fn Folio.new() -> Folio { Folio { pages: [] } }
