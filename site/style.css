@@ -84,13 +84,13 @@ h1, h2, h3 { font-family: var(--font-heading); font-weight: 600; color: var(--in
   font-size: 0.875rem;
   line-height: 1.2;
 }
-.prompt span { align-self: center; padding: 2px 12px }
+.prompt > span { align-self: center; padding: 2px 12px }
 .prompt button { min-height: 0; padding-block: 0 }
 
 @container (width < 640px) {
   .welcome { padding: 0 }
   .welcome h2 { font-size: 4cqw }
-  .welcome p, .welcome svg, .prompt span:not(:only-child) { display: none }
+  .welcome p, .welcome svg, .prompt > span:not(:only-child), .prompt .reason { display: none }
   .welcome button { min-height: 32px }
   :is(.welcome, .prompt) button { padding-inline: 8px; font-size: 0.8rem }
 }

@@ -3,6 +3,7 @@ import ./controls { Controls, Key }
 import ./draft
 import ./keepsakes
 import ./rules/brush { Hand, ticks_per_second }
+import ./rules/folio { NoRoom }
 import ./rules/gardener { Gardener }
 import ./rules/grid
 import ./rules/own_design { OwnDesign }
@@ -57,6 +58,14 @@ pub live own_cells: List<Bool>? = match (draft.chalking, @subject) {
 // Whether the design that's being painted has no page in the album.
 pub live is_unkept = @subject is :own(own) and not keepsakes.designs.has(own)
 
+// Whether "Paint it" would leave the page that's being touched up alone, for its photograph's sake.
+// The pages' cells are worked out apart, since that's too slow to do at each move of the chalk.
+live is_photographed = draft.original is some(own) and keepsakes.designs.best_of(own) is not none
+live kept_cells = keepsakes.designs.cells_in(@subject.place())
+
+pub live needs_own_page =
+  @is_photographed and @own_cells is some(cells) and not @kept_cells.has(cells)
+
 pub live hand = @controls.hand()
 
 pub fn go_to(subject: Subject) {
@@ -86,7 +95,9 @@ pub fn paint_draft() {
   chalking = draft.chalking else return
   own = OwnDesign.named(@subject.place(), draft.name, chalking) else return
   if draft.original is some(original) {
-    go_to(:own(keepsakes.touch_up(original, own)))
+    // With no room, chalking goes on, and the panel says why.
+    kept = keepsakes.touch_up(original, own) catch NoRoom(_) { return turn_to_courtyard() }
+    go_to(:own(kept))
   } else {
     keep_and_paint(own)
   }

@@ -58,6 +58,8 @@ pub fn keep(own: OwnDesign) -> OwnDesign {
 }
 
 pub fn touch_up(original: OwnDesign, own: OwnDesign) -> OwnDesign {
+  // If it's refused, a tab that was frozen has to show why.
+  @saved_designs.read_again()
   others = stray_designs()
   @saved_designs.change(kept => {
     kept.take_in(others)

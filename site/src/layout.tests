@@ -3,6 +3,7 @@ import test_tabs { BoundingBox, BrowserTab, css, role, wait }
 import ./player { canvas, open_game }
 import ./rules/courtyard { bucket_radius }
 import ./rules/drags { line_at }
+import ./rules/folio { Page }
 import ./rules/grid
 import ./rules/places { Place }
 import ./rules/vector { Vector, at }
@@ -271,6 +272,25 @@ test "My designs brings the newest page into view, and Touch up the courtyard an
 
   tab.click("Touch up {name}")
   expect_ready_to_chalk(tab, width, height)
+}
+
+test "the words about a page of its own are in view, cover no chalk, and move nothing" {
+  set_time_limit(180s)
+  tab = open_game()
+  others = List.filled_by(each(0, 11), n => Page { own: line_at(100 + 8 * n, name: "No {n}") })
+  store_designs(tab, others + [page_scoring(line_at(360), 1200)])
+  for button in ["Album", "Touch up Line"] { tab.click(button) }
+  for (width, height) in windows {
+    tab.resize(width, height)
+    (courtyard, undo) = (tab.bounding_box(canvas()), tab.bounding_box("Undo"))
+    player.chalk(tab, [(500, 200)])
+    notice = tab.bounding_box(css(".notice"))
+    expect is_within(notice, window_of(width, height))
+    expect notice.y + notice.height <= courtyard.y + 40.0 * courtyard.width / grid.width
+    expect not tab.bounding_boxes(css("h1, .panel > *")).any(other => notice.overlaps(other))
+    expect tab.bounding_box(canvas()) == courtyard and tab.bounding_box("Undo") == undo
+    tab.click("Undo")
+  }
 }
 
 test "with none kept, My designs leads to the words that say so, and takes the focus there" {

@@ -42,6 +42,8 @@ fn copy_address(tab: BrowserTab, name: Str) -> Text {
 
 fn score_in(tab: BrowserTab) -> List<Int> { figures_in(tab, ".total") }
 
+fn notices_in(tab: BrowserTab) -> List<Text> { tab.texts(css(".notice")) }
+
 test "renaming a design keeps its page and its photograph, and its old link finds that page" {
   set_time_limit(120s)
   tab = player.open_chalking()
@@ -147,24 +149,26 @@ test "if its page is deleted meanwhile, the chalking stays, and is kept as the n
   expect score_in(tab) == [0, 1424] and pages_in(tab) == ["Line", "Other"]
 }
 
-test "a photograph stays on its page, and is scored by the new cells" {
+test "undoing a stroke leaves a photograph with its score, and so does putting the stroke back" {
   set_time_limit(120s)
   tab = open_game()
 
   // The dot's 112 cells are wet, and 300 of the line's.
   store_designs(tab, [page_scoring(dotted("Mine"), 412)])
-  before = saved_in(tab)
   touch_up(tab, "Mine")
+  tab.type("Name", "Plain")
   for button in ["Undo", "Paint it"] { tab.click(button) }
   tab.reload()
-  expect pages_in(tab) == ["Mine", "188"]
-  touch_up(tab, "Mine")
+  expect pages_in(tab) == ["Plain", "Mine", "412"]
+  before = saved_in(tab)
+  touch_up(tab, "Plain")
   chalk(tab, dot)
   tab.click("Paint it")
-  expect pages_in(tab) == ["Mine", "412"] and saved_in(tab) == before
+  expect title_of(tab) == "Mine" and saved_in(tab) == before
 }
 
-const own_page = "This will get a page of its own, so that the old one keeps its photograph."
+const own_page = "This will get a page of its own. The old one keeps its photograph."
+const no_room = "This needs a page of its own. No room: delete a design first."
 
 test "a line that's touched up to lie lower gets a page of its own, and costs no photograph" {
   set_time_limit(120s)
@@ -176,16 +180,70 @@ test "a line that's touched up to lie lower gets a page of its own, and costs no
   tab.click("Undo")
   chalk(tab, [(300, 520), (700, 520)])
   tab.type("Name", "Lower")
-  notices = tab.texts(css(".notice"))
+  expect notices_in(tab) == [own_page]
   tab.click("Paint it")
   expect title_of(tab) == "Lower" and score_in(tab) == [0, 1312]
   dab(tab, 500.0, 520.0)
   score = photographed_score(tab)
   tab.reload()
-  expect pages_in(tab) == ["Lower", "{score}", "Line", best] and notices == [own_page]
+  expect pages_in(tab) == ["Lower", "{score}", "Line", best]
   expect copy_address(tab, "Line") == address_of(line_at(360))
   tab.click("Album")
   expect tab.count(css(".my-designs [aria-label='3 of 3 stars']")) == 1
+}
+
+test "a tap that adds no cell leaves a design on its page, with its photograph" {
+  tab = open_game()
+  page = page_scoring(line_at(360), 1000)
+  store_designs(tab, [page])
+  touch_up(tab, "Line")
+  chalk(tab, [(500, 360)])
+  tab.type("Name", "Tapped")
+  expect notices_in(tab) == []
+  tab.click("Paint it")
+  expect saved_in(tab)
+    == designs_text([Page { ..page, own: designed("Tapped", [line, [(500, 360)]]) }])
+}
+
+test "chalking says nothing of a new page if there's no photograph, or another page has the result" {
+  tab = open_game()
+  pages = [page_scoring(line_at(360), 1000), Page { own: dotted("Dotted") }]
+  store_designs(tab, each(pages.list(), [Page { own: line_at(360) }]))
+  touch_up(tab, "Line")
+  chalk(tab, dot)
+  expect notices_in(tab) == []
+  tab.click("Paint it")
+  expect score_in(tab) == [0, 1424]
+}
+
+test "with twelve kept, a touch-up that needs a page of its own waits for a design to be deleted" {
+  set_time_limit(120s)
+  others = List.filled_by(11, n => Page { own: line_at(100 + 8 * n, name: "No {n}") })
+  (tab, oldest) = (open_with([line_at(360)]), page_scoring(line_at(360), 1000))
+  touch_up(tab, "Line")
+  chalk(tab, dot)
+  twelve = designs_text([oldest] + others)
+  tab.store(:unsent, "courtyard-designs", twelve, is_heard: each(true, false))
+  tab.click("Paint it")
+  expect cells_chalked(tab) == 1424 and notices_in(tab) == [no_room] and saved_in(tab) == twelve
+  delete(tab, "No 0")
+  expect notices_in(tab) == [own_page]
+  tab.click("Paint it")
+  expect saved_in(tab) == designs_text([oldest] + others[1..] + [Page { own: dotted("Line") }])
+}
+
+test "a photograph that another tab takes during a touch-up keeps its page" {
+  set_time_limit(120s)
+  first = open_with([line_at(360)])
+  touch_up(first, "Line")
+  chalk(first, dot)
+  second = player.open_design(line_at(360))
+  dab(second, 500.0, 360.0)
+  score = photographed_score(second)
+  expect notices_in(first) == [own_page]
+  first.click("Paint it")
+  first.reload()
+  expect score > 0 and pages_in(first) == ["Line", "Line", "{score}"]
 }
 
 test "Touch up replaces other chalking, and Chalk your own never saves on a kept page" {
@@ -233,7 +291,7 @@ test "whatever is saved first, a character that one design has lost costs the ne
       touch_up(tab, "A")
       chalk(tab, [(500, 600)])
       tab.click("Paint it")
-      expected += ["A", "1"]
+      expected = ["A"] + expected + ["A", "1"]
     }
     :new_design => {
       tab.click("Chalk your own")
@@ -265,7 +323,7 @@ test "Paint it keeps what another tab has saved meanwhile, even if this one hasn
   pages = [page_scoring(line_at(360, name: "Renamed"), 900), Page { own: line_at(500, name: "C") }]
   tab.store(:unsent, "courtyard-designs", designs_text(pages), is_heard: each(true, false))
   tab.click("Paint it")
-  expect saved_in(tab) == designs_text([Page { ..pages[0], own: dotted("B") }, pages[1]])
+  expect saved_in(tab) == designs_text(pages + [Page { own: dotted("B") }])
 }
 
 test "two tabs that give one design different strokes both keep theirs" {

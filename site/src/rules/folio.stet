@@ -4,11 +4,15 @@ import ./album
 import ./link
 import ./own_design { OwnDesign }
 import ./photo { Shot }
+import ./places { Place }
 
 pub const most_designs = 12
 
 pub data Page { own: OwnDesign, best: Shot? = none }
 pub Page is Json { own as "design" }
+
+// A touch-up needs a page of its own, and there's none to spare.
+pub data NoRoom {}
 
 // The oldest page comes first.
 pub type Folio { pub readonly pages: List<Page> }
@@ -52,6 +56,11 @@ fn Folio.find(self, own: OwnDesign) -> Int? { @pages.find_where(page => page.own
 
 pub fn Folio.has(self, own: OwnDesign) -> Bool { @find(own) is not none }
 pub fn Folio.is_full(self) -> Bool { @pages.size >= most_designs }
+pub fn Folio.best_of(self, own: OwnDesign) -> Shot? { @pages[try @find(own)].best }
+
+pub fn Folio.cells_in(self, place: Place) -> List<List<Bool>> {
+  @pages.filter(page => page.own.place == place).map(page => page.own.design().covers)
+}
 
 // Returns the design to paint, which is the earlier one if the same design is here already.
 pub fn Folio.keep(edit self, own: OwnDesign) -> OwnDesign {
@@ -70,8 +79,8 @@ pub fn Folio.keep(edit self, own: OwnDesign) -> OwnDesign {
   own
 }
 
-// Puts `own` on the page of `original`, unless that has gone or another page has this design.
-// Returns the design to paint, as `keep` does.
+// Puts `own` on the page of `original`, unless that has gone, another page has this design, or the
+// page's photograph is of other cells. Returns the design to paint, as `keep` does.
 pub fn Folio.touch_up(edit self, original: OwnDesign, own: OwnDesign) -> OwnDesign {
   require own.place == original.place
   spec is_new = every page in old @pages { not page.own.is_same_as(own) }
@@ -79,10 +88,19 @@ pub fn Folio.touch_up(edit self, original: OwnDesign, own: OwnDesign) -> OwnDesi
     page.own.is_same_as(own) and not page.own.is_same_as(original)
   }
 
-  claim result.place == own.place and result.design().covers == own.design().covers
-  claim if is_anothers {
+  spec needs_own_page =
+    is_new and old @find(original) is some(number) and old @pages[number].best is not none
+
+  claim fails == (needs_own_page and old @pages.size >= 12)
+  claim if succeeds {
+    result.place == own.place and result.design().covers == own.design().covers
+  }
+
+  claim if fails {
+    @pages == old @pages
+  } else if is_anothers {
     @pages == old @pages and any page in @pages { page.own == result }
-  } else if old @find(original) is some(number) {
+  } else if not needs_own_page and old @find(original) is some(number) {
     result == own and @pages.size == old @pages.size and @pages[number].own == own
   } else {
     result == own and @pages == old @pages + if old @pages.size < 12 { [Page { own }] } else { [] }
@@ -106,8 +124,12 @@ pub fn Folio.touch_up(edit self, original: OwnDesign, own: OwnDesign) -> OwnDesi
   }
 
   if @find(original) is some(number) and (own.is_same_as(original) or not @has(own)) {
-    @pages[number].own = own
-    return own
+    if own.is_same_as(original) or @pages[number].best is none {
+      @pages[number].own = own
+      return own
+    }
+
+    if @is_full() { fail NoRoom {} }
   }
 
   @keep(own)

@@ -63,10 +63,34 @@ test "touching up changes a page's name and strokes, and leaves its place and it
   var folio = three_pages(), expected = three_pages().pages
   number = each(0..3)
   y = 200 + 100 * number
-  own = each(line_at(y, name: "Renamed"), designed("Line", [[(700, y), (300, y)]]), dotted(y))
+  own = each(line_at(y, name: "Renamed"), designed("Line", [[(700, y), (300, y)]]))
   expect folio.touch_up(line_at(y), own) == own
   expected[number].own = own
   expect folio.pages == expected
+}
+
+test "new cells stay on a page that has no photograph, and otherwise get a page of their own" {
+  var folio = three_pages()
+  for y in [200, 300, 400] { expect folio.touch_up(line_at(y), dotted(y)) == dotted(y) }
+  [first, _, third] = three_pages().pages else panic("there are three")
+  expect folio.pages == [
+    first,
+    Page { own: dotted(300) },
+    third,
+    Page { own: dotted(200) },
+    Page { own: dotted(400) },
+  ]
+}
+
+test "with twelve kept, only a touch-up that needs a page of its own is refused" {
+  var folio = Folio()
+  for number in 0..12 { _ = folio.keep(line_at(100 + 8 * number, name: "{number}")) }
+  expect folio.offer(line_at(100), shot_for(line_at(100), 9))
+  twelve = copy folio
+  expect folio.touch_up(line_at(100), dotted(100)) fails NoRoom {}
+  expect folio.touch_up(line_at(100), line_at(108)).name == "1" and folio == twelve
+  _ = folio.touch_up(line_at(100), line_at(100, name: "Renamed"))
+  expect names_in(folio) == ["Renamed"] + names_in(twelve)[1..]
 }
 
 test "touching a design up into another page's changes neither" {
@@ -87,16 +111,15 @@ test "with twelve kept, a touch-up is saved only if its page is still there" {
   expect names_in(folio) == ["Dotted"] + names_in(twelve)[2..] + ["Back"]
 }
 
-test "after a touch-up, a photograph has to beat what the old one scores by the new cells" {
+test "after a touch-up, each design's photograph is beaten only on its own cells" {
   var folio = Folio()
   (line, longer) = (line_at(360), designed("Longer", [[(300, 360), (700, 360)], [(500, 200)]]))
   _ = folio.keep(longer)
-
-  // The dot's 112 cells come first, and are spills once it's gone.
   expect folio.offer(longer, shot_for(longer, 412))
   _ = folio.touch_up(longer, line)
-  expect not folio.offer(longer, shot_for(longer, 1424))
-  expect not folio.offer(line, shot_for(line, 188)) and folio.offer(line, shot_for(line, 189))
+  expect folio.offer(line, shot_for(line, 1)) and folio.offer(line, shot_for(line, 1312))
+  expect not folio.offer(longer, shot_for(longer, 412))
+    and folio.offer(longer, shot_for(longer, 413))
 }
 
 test "designs read back as they were saved" {

@@ -39,7 +39,7 @@ pub view HelpDialog() {
         <Icon name={icons.pencil}/>
         <p>
           <strong>"Chalk your own design"</strong>
-          " with up to 40 strokes, by dragging, tapping or the painting keys. Name it, and press “Paint it”. The album keeps twelve, whose stars don't count toward the 24. To rename one or change its strokes, press “Touch up” on its page."
+          " with up to 40 strokes, by dragging, tapping or the painting keys. Name it, and press “Paint it”. The album keeps twelve, whose stars don't count toward the 24. To rename one or change its strokes, press “Touch up” on its page. If it has a photograph, new cells get a page of their own."
         </p>
       </li>
       <li>

@@ -2,11 +2,14 @@
 import icons { Icon }
 import ../draft
 import ../game
+import ../keepsakes
 
 pub view Prompt() {
   if draft.chalking is some(chalking) {
     if chalking.strokes.is_empty() {
       <div class="prompt"><span>"Drag to chalk a line, or tap for a dot."</span></div>
+    } else if game.needs_own_page {
+      <OwnPagePrompt/>
     }
   } else if game.is_watching and game.subject == :given(:circle) {
     // This one fits inside the circle, so the gardener paints round it.
@@ -20,6 +23,21 @@ pub view Prompt() {
   } else if not game.has_painted {
     <div class="prompt"><span>"Hold and drag along the chalk to paint."</span></div>
   }
+}
+
+// Here it's in view in any window, and moves no button when a stroke or "Undo" brings it.
+view OwnPagePrompt() {
+  <div class="prompt" role="alert">
+    <span class="notice">
+      if keepsakes.designs.is_full() {
+        <span class="reason">"This needs a page of its own. "</span>
+        "No room: delete a design first."
+      } else {
+        "This will get a page of its own."
+        <span class="reason">" The old one keeps its photograph."</span>
+      }
+    </span>
+  </div>
 }
 
 view TakeBrush() {
