@@ -301,3 +301,25 @@ test "with none kept, My designs leads to the words that say so, and takes the f
   expect is_within(tab.bounding_box(css(".my-designs")), tab.bounding_box(css(".album")))
   expect tab.is_focused(css(".my-designs"))
 }
+
+fn expect_photograph_in_view(tab: BrowserTab, width: Int, height: Int) {
+  tab.resize(width, height)
+  tab.press("p")
+  (dialog, picture) = (tab.bounding_box(css("dialog")), tab.bounding_box(css(".print canvas")))
+  expect is_within(dialog, window_of(width, height))
+  expect picture.width >= 160.0 and is_within(picture, dialog)
+  expect is_within(tab.bounding_box(css(".final")), dialog)
+  expect not tab.overflows_horizontally(css("dialog"))
+  tab.press("escape")
+}
+
+test "on a small phone, a photograph opens with its whole picture and its score in view" {
+  set_time_limit(180s)
+  tab = open_game()
+  stars = each(0, 3)
+  if stars == 3 { tab.visit("/#circle.TGluZQ.wlFo21Fo.2e131dbe") }
+  player.paint_line(tab, 360.0)
+  expect tab.count(css(".score .earned")) == stars
+  phones = [(320, 480), (360, 512), (375, 520), (320, 521), (375, 553), (568, 320), (844, 390)]
+  for (width, height) in phones { expect_photograph_in_view(tab, width, height) }
+}
