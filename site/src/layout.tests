@@ -1,4 +1,5 @@
 // What has to be in view, in any window from 320 by 480 or 568 by 320 up.
+import random
 import test_tabs { BoundingBox, BrowserTab, css, role, wait }
 import ./player { canvas, open_game }
 import ./rules/courtyard { bucket_radius }
@@ -322,4 +323,30 @@ test "on a small phone, a photograph opens with its whole picture and its score 
   expect tab.count(css(".score .earned")) == stars
   phones = [(320, 480), (360, 512), (375, 520), (320, 521), (375, 553), (568, 320), (844, 390)]
   for (width, height) in phones { expect_photograph_in_view(tab, width, height) }
+}
+
+// Most are small, since that's where room runs out.
+fn drawn_windows(count: Int) -> List<(Int, Int)> {
+  var dice = random.new(1), drawn = List<(Int, Int)>()
+  for number in 0..count {
+    (width, height) = if number % 2 == 0 { (320, 480) } else { (568, 320) }
+    drawn.push((width + dice.below(1 + 25 * number), height + dice.below(1 + 15 * number)))
+  }
+
+  drawn
+}
+
+// A courtyard's dialog has the most buttons, and a thirteenth design's has the most words.
+test "whatever its dialog says, a photograph opens in view in a window of any shape" {
+  set_time_limit(180s)
+  tab = open_game()
+  if each<Text?>(none, "W".repeat(24), "﷽".repeat(24)) is some(name) {
+    store_designs(tab, List.filled_by(12, n => Page { own: line_at(100 + 8 * n, name: "No {n}") }))
+    tab.visit(player.address_of(line_at(360, name: name)))
+  }
+
+  player.paint_line(tab, 360.0)
+  for (width, height) in each(windows.list(), drawn_windows(20)) {
+    expect_photograph_in_view(tab, width, height)
+  }
 }
