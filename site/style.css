@@ -221,6 +221,10 @@ dialog.developed > * { margin: 0 }
 .print canvas { display: block; width: 100%; aspect-ratio: 4 / 3 }
 .print figcaption { margin: 0; padding: 0.6em 0.2em; font: italic 1.15rem var(--font-heading); color: var(--ink); overflow-wrap: anywhere }
 
+/* Neither a long name nor a long column beside it pushes the picture or the score out of view. */
+.print figcaption bdi { display: -webkit-box; -webkit-box-orient: vertical; -webkit-line-clamp: 2; overflow: hidden }
+.developed .print { position: sticky; inset-block: 0 }
+
 @media (prefers-reduced-motion: no-preference) {
   dialog.developed::backdrop { animation: flash 0.5s ease-out }
   .developed .print { animation: develop 1.2s ease-out }
@@ -259,15 +263,18 @@ dialog.developed > * { margin: 0 }
 .spills { --swatch: rgb(224 70 36) }
 .missed { --swatch: white }
 
-@media (max-aspect-ratio: 1 / 1) {
-  dialog.developed { grid-template-columns: minmax(0, 1fr); gap: 18px; width: 100%; padding: 18px }
-}
-
 @media (max-height: 520px) {
   dialog.developed { grid-template-columns: minmax(0, 98dvh) 280px; gap: 20px; padding: 14px 20px }
 }
 
-@media (max-aspect-ratio: 1 / 1), (max-height: 520px) {
+/* With no room beside it, the picture goes above the score, and leaves it 300px of the height. */
+@media (max-aspect-ratio: 1 / 1), (max-width: 640px) and (min-height: 480px) {
+  dialog.developed { grid-template-columns: minmax(0, 1fr); gap: 18px; width: 100%; padding: 18px }
+  .developed .print { position: static; justify-self: center; width: clamp(200px, (100dvh - 300px) * 4 / 3, 100%) }
+}
+
+@media (max-aspect-ratio: 1 / 1), (max-width: 640px), (max-height: 520px) {
+  .print figcaption { font-size: 1rem }
   .result { gap: 6px }
   .result .stars, .reckoning .final dd { font-size: 1.5rem }
   .result h2 { font-size: 1.2rem }

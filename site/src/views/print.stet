@@ -16,7 +16,10 @@ pub view PrintDialog(subject: Subject, shot: Shot, is_best: Bool) {
   var is_marked = false
   live tally = shot.photo.tally(subject.design())
 
-  <Modal class="developed light" aria-label="Your photograph">
+  // The button that takes the focus may be below the fold, and the browser scrolls to it.
+  task show_picture { Window.scroll("photograph", 0, 0) }
+
+  <Modal id="photograph" class="developed light" aria-label="Your photograph">
     <figure class="print">
       <Print subject={subject} shot={shot} is_marked={@is_marked} scale={1.5}/>
       <figcaption>
