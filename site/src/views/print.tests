@@ -1,6 +1,8 @@
 import test_tabs { BrowserTab, TestColor, css, role, wait }
 import ../player { dab, figures_in, open_game, paint_circle, put_brush_aside }
 import ../rules/drags { line_at }
+import ../rules/folio { Page }
+import ../shots { store_designs }
 
 with test_tabs
 
@@ -151,4 +153,27 @@ test "a spill on a flowerpot scores with a minus sign, in the panel and in the p
   tab.click("Take the photograph")
   score = "−{figures_in(tab, ".spills dd")[0]}"
   expect tab.texts(css(".total strong, .final dd")) == [score, score]
+}
+
+const not_in_album = "This photograph isn't in your album."
+
+// Whether it says "kept for good", "Your best here", and that the photograph isn't in the album.
+fn what_dialog_says(tab: BrowserTab) -> List<Bool> {
+  ["kept for good", "Your best here", not_in_album].map(words => tab.has_text(css("dialog"), words))
+}
+
+test "with storage full, or for a thirteenth design, three stars aren't said to be kept" {
+  set_time_limit(120s)
+  tab = open_game()
+  others = each(0, 12)
+  store_designs(tab, List.filled_by(others, n => Page {
+    own: line_at(100 + 8 * n, name: "No {n}"),
+  }))
+
+  tab.visit(player.address_of(line_at(360)))
+  tab.set_storage_full(others == 0)
+  player.paint_line(tab, 360.0)
+  tab.click("Take the photograph")
+  expect tab.name_of(css("dialog .stars")) == "3 of 3 stars"
+  expect what_dialog_says(tab) == [false, false, true]
 }
