@@ -2,7 +2,7 @@ import test_tabs { BrowserTab, TestColor, css, role, wait }
 import ../player { dab, figures_in, open_game, paint_circle, put_brush_aside }
 import ../rules/drags { line_at }
 import ../rules/folio { Page }
-import ../shots { store_designs }
+import ../shots { page_scoring, shot_with, store_album, store_designs }
 
 with test_tabs
 
@@ -175,5 +175,51 @@ test "with storage full, or for a thirteenth design, three stars aren't said to 
   player.paint_line(tab, 360.0)
   tab.click("Take the photograph")
   expect tab.name_of(css("dialog .stars")) == "3 of 3 stars"
+  expect what_dialog_says(tab) == [false, false, true]
+}
+
+fn scores_in_album(tab: BrowserTab) -> List<Int> {
+  tab.click("Album")
+  scores = figures_in(tab, ".best")
+  tab.click("Close")
+  scores
+}
+
+// What's kept is what a tab finds when it's opened afterward.
+test "the dialog and the album say that a photograph is kept just if it is" {
+  set_time_limit(180s)
+  tab = open_game()
+  (is_own, earlier, is_full) = (each(true, false), each<Int?>(none, 100, 1312), each(false, true))
+  if is_own {
+    store_designs(tab, [
+      earlier.map(it => page_scoring(line_at(360), it)) else Page { own: line_at(360) },
+    ])
+    for button in ["Album", "Paint Line"] { tab.click(button) }
+    player.paint_line(tab, 360.0)
+  } else {
+    if earlier is some(hits) { store_album(tab, [(:circle, shot_with(:circle, hits, 0))]) }
+    paint_circle(tab, degrees: 90)
+  }
+
+  tab.set_storage_full(is_full)
+  score = player.photographed_score(tab)
+  (said, has_every_star) = (what_dialog_says(tab), tab.count(css("dialog .earned")) == 3)
+  tab.click("Keep painting")
+  kept = scores_in_album(open_game())
+  (is_kept, is_best) = (kept == [score], score > (earlier else 0))
+  expect has_every_star == is_own and is_kept == (is_best and not is_full)
+  expect said == [is_kept and has_every_star, is_kept, is_best and not is_kept]
+  expect scores_in_album(tab) == kept
+}
+
+test "an open dialog stops saying that its photograph is kept when another tab beats or deletes it" {
+  set_time_limit(120s)
+  tab = player.open_design(line_at(360))
+  player.paint_line(tab, 360.0)
+  tab.click("Take the photograph")
+  expect what_dialog_says(tab) == [true, true, false]
+  store_designs(tab, [page_scoring(line_at(360), 1312)])
+  expect what_dialog_says(tab) == [false, false, false]
+  store_designs(tab, [])
   expect what_dialog_says(tab) == [false, false, true]
 }
