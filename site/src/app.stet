@@ -100,11 +100,7 @@ view Page() {
     <div class="stage"><Stage/><Prompt/></div>
     <Panel/>
     match game.overlay {
-      some(:photograph(shot, is_best)) => <PrintDialog
-        subject={game.subject}
-        shot={shot}
-        is_best={is_best}
-      />
+      some(:photograph(shot)) => <PrintDialog subject={game.subject} shot={shot}/>
       some(:album) => <AlbumDialog/>
       some(:help) => <HelpDialog/>
       none => {}

@@ -22,7 +22,7 @@ const longest_frame_ms = 250.0
 // The gardener lets a finished design dry for this long, and then begins again.
 const admiring_ticks = 9 * ticks_per_second
 
-pub type Overlay = photograph(shot: Shot, is_best: Bool) | album | help
+pub type Overlay = photograph(Shot) | album | help
 
 pub var subject = Subject.given(:circle)
 pub var round = Round(@subject.courtyard())
@@ -143,12 +143,12 @@ pub fn take_photo() {
   if @is_watching or draft.is_open { return }
   shot = Shot { photo: @sight, ticks: @round.ticks }
   sounds.shutter(@tally.stars())
-  is_best = match @subject {
+  match @subject {
     :given(place) => keepsakes.offer(place, shot)
     :own(own) => keepsakes.offer_own(own, shot)
   }
 
-  show(:photograph(shot, is_best))
+  show(:photograph(shot))
 }
 
 pub fn show(overlay: Overlay) {

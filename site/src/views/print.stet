@@ -5,16 +5,19 @@ import unicode
 import ../drawing/pen { pen_for }
 import ../drawing/print { draw_marking, draw_print, mounted }
 import ../game
+import ../keepsakes
 import ../rules/photo { Shot, Tally, star_percents }
+import ../rules/standing { Standing, standing_of }
 import ../rules/subject { Subject }
 import ./copy_link { CopyLink }
 import ./modal { Modal }
 import ./notice { NotKept }
 import ./stars { Stars }
 
-pub view PrintDialog(subject: Subject, shot: Shot, is_best: Bool) {
+pub view PrintDialog(subject: Subject, shot: Shot) {
   var is_marked = false
   live tally = shot.photo.tally(subject.design())
+  live standing = standing_of(shot, subject.design(), keepsakes.best_of(subject))
 
   // The button that takes the focus may be below the fold, and the browser scrolls to it.
   task show_picture { Window.scroll("photograph", 0, 0) }
@@ -32,11 +35,14 @@ pub view PrintDialog(subject: Subject, shot: Shot, is_best: Bool) {
     <div class="result">
       <div class="row">
         <Stars count={@tally.stars()}/>
-        if is_best { <span class="badge primary">"Your best here"</span> }
+        if @standing == :kept { <span class="badge primary">"Your best here"</span> }
       </div>
-      <h2>{verdict(@tally)}</h2>
+      <h2>{verdict(@tally, @standing)}</h2>
       <Reckoning tally={@tally} is_marked={@is_marked}/>
       <p class="next-star">{next_star(@tally)}</p>
+      if @standing == :missing {
+        <p class="notice" role="alert">"This photograph isn't in your album."</p>
+      }
       <NotKept/>
       <label>
         <input type="checkbox" role="switch" checked={edit @is_marked}/>
@@ -95,14 +101,15 @@ view Choices(subject: Subject, has_star: Bool, on.save) {
   </div>
 }
 
-fn verdict(tally: Tally) -> Str {
+fn verdict(tally: Tally, standing: Standing) -> Str {
   match tally.stars() {
     0 if tally.hits + tally.spills == 0 => "Only dry stones"
     0 if tally.spills > tally.hits => "More puddle than picture"
     0 => "A trace of something"
     1 => "You can tell what it was"
     2 => "The neighbors come out to see"
-    else => "Gone soon, and kept for good"
+    _ if standing == :kept => "Gone soon, and kept for good"
+    else => "Gone soon, and good while it lasted"
   }
 }
 
