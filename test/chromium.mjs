@@ -22,29 +22,60 @@ await new Promise(resolve => server.listen(0, "127.0.0.1", resolve))
 export const address = `http://127.0.0.1:${server.address().port}/`
 
 const profile = mkdtempSync(join(tmpdir(), "courtyard-"))
-const browser = spawn(
-  process.env.CHROME_PATH ?? process.env.CHROME ?? "chromium",
-  ["--headless", "--no-sandbox", "--remote-debugging-pipe", `--user-data-dir=${profile}`],
-  { stdio: ["ignore", "ignore", "ignore", "pipe", "pipe"], timeout: 300_000 },
-)
-const exited = new Promise(resolve => browser.on("exit", resolve))
-
-// Each message of the DevTools protocol is JSON, and ends with a zero byte.
 const waiting = []
-let unread = "", sessionId
-browser.stdio[4].setEncoding("utf8").on("data", text => {
-  const messages = (unread + text).split("\0")
-  unread = messages.pop()
-  for (const message of messages.map(line => JSON.parse(line))) waiting[message.id]?.(message)
-})
+let browser, exited, currentTab
 
-export async function send(method, params) {
+// The browser's processes are a group of their own, so that they can all be killed at once.
+function launch() {
+  browser = spawn(
+    process.env.CHROME_PATH ?? process.env.CHROME ?? "chromium",
+    ["--headless", "--no-sandbox", "--remote-debugging-pipe", `--user-data-dir=${profile}`],
+    { stdio: ["ignore", "ignore", "ignore", "pipe", "pipe"], timeout: 300_000, detached: true },
+  )
+  exited = new Promise(resolve => browser.on("exit", resolve))
+
+  // Each message of the DevTools protocol is JSON, and ends with a zero byte.
+  let unread = ""
+  browser.stdio[4].setEncoding("utf8").on("data", text => {
+    const messages = (unread + text).split("\0")
+    unread = messages.pop()
+    for (const message of messages.map(line => JSON.parse(line))) waiting[message.id]?.(message)
+  })
+}
+
+async function kill() {
+  if (browser.exitCode === null && browser.signalCode === null) process.kill(-browser.pid, "SIGKILL")
+  await exited
+}
+
+export async function send(method, params, sessionId = currentTab) {
   const reply = await Promise.race([exited, new Promise(resolve => {
     const id = waiting.push(resolve) - 1
     browser.stdio[3].write(JSON.stringify({ id, sessionId, method, params }) + "\0")
   })])
   assert(reply?.result, `${method} gave ${JSON.stringify(reply)}`)
   return reply.result
+}
+
+// Opens a blank tab, in which the later steps are taken.
+export async function openTab() {
+  currentTab = undefined
+  const { targetId } = await send("Target.createTarget", { url: "about:blank" })
+  currentTab = (await send("Target.attachToTarget", { targetId, flatten: true })).sessionId
+  await send("Page.enable")
+  return currentTab
+}
+
+export async function turnTo(tab) {
+  currentTab = tab
+  await send("Page.bringToFront")
+}
+
+// The browser has no chance to write anything, and starts again with a blank tab.
+export async function killAndRestart() {
+  await kill()
+  launch()
+  await openTab()
 }
 
 export const read = async expression =>
@@ -55,6 +86,22 @@ export async function until(expression) {
     assert(tries < 600, `this never came true: ${expression}`)
     await sleep(50)
   }
+}
+
+export const textOf = selector => read(`document.querySelector("${selector}")?.textContent`)
+export const shows = selector => until(`!!document.querySelector("${selector}")`)
+
+export async function click(label) {
+  const find = `[...document.querySelectorAll("button")].find(it => it.textContent.includes("${label}"))`
+  await until(`!!${find}`)
+  await read(`${find}.click()`)
+}
+
+export async function visit(url) {
+  await send("Page.navigate", { url: "about:blank" })
+  await until(`location.href === "about:blank"`)
+  await send("Page.navigate", { url })
+  await shows(".total")
 }
 
 export async function press(letter) {
@@ -71,14 +118,12 @@ export async function mouse(type, x, y) {
 
 // Takes the steps in a blank tab, and then stops the browser and the server.
 export async function play(steps) {
+  launch()
   try {
-    const { targetId } = await send("Target.createTarget", { url: "about:blank" })
-    sessionId = (await send("Target.attachToTarget", { targetId, flatten: true })).sessionId
-    await send("Page.enable")
+    await openTab()
     await steps()
   } finally {
-    browser.kill()
-    await exited
+    await kill()
     server.close()
     rmSync(profile, { recursive: true, force: true, maxRetries: 10 })
   }

@@ -2,23 +2,7 @@
 // Chalks the largest design with a shaky mouse in the built site, and opens its link, with the
 // browser's own clipboard refusing to copy it. Then touches it up.
 import assert from "node:assert/strict"
-import { address, mouse, play, read, send, until } from "./chromium.mjs"
-
-const textOf = selector => read(`document.querySelector("${selector}")?.textContent`)
-const shows = selector => until(`!!document.querySelector("${selector}")`)
-
-async function click(label) {
-  const find = `[...document.querySelectorAll("button")].find(it => it.textContent.includes("${label}"))`
-  await until(`!!${find}`)
-  await read(`${find}.click()`)
-}
-
-async function visit(url) {
-  await send("Page.navigate", { url: "about:blank" })
-  await until(`location.href === "about:blank"`)
-  await send("Page.navigate", { url })
-  await shows(".total")
-}
+import { address, click, mouse, play, read, send, shows, textOf, until, visit } from "./chromium.mjs"
 
 async function paintOnlyPage() {
   await click("Album")
