@@ -128,3 +128,36 @@ export async function play(steps) {
     rmSync(profile, { recursive: true, force: true, maxRetries: 10 })
   }
 }
+
+// Dabs at this place and takes the photograph. Gives its score.
+export async function photographDab(x, y) {
+  await mouse("mousePressed", x, y)
+  await until(`parseInt(document.querySelector(".total strong").textContent) > 0`)
+  await mouse("mouseReleased", x, y)
+  await press("p")
+  await shows(".final dd")
+  return textOf(".final dd")
+}
+
+export async function keepLine(name) {
+  await click("Chalk your own")
+  await shows(".name input")
+  await mouse("mousePressed", 300, 360)
+  await mouse("mouseMoved", 700, 360)
+  await mouse("mouseReleased", 700, 360)
+  await read(`document.querySelector(".name input").focus()`)
+  await send("Input.insertText", { text: name })
+  await click("Paint it")
+  await showsTitle(name)
+}
+
+export const showsTitle = name => until(`document.querySelector(".place h2")?.textContent === "${name}"`)
+
+// Loads the page afresh, and gives each design's name, with its score if it has a photograph.
+export async function savedPages() {
+  await visit(address)
+  await sleep(2000)
+  await click("Album")
+  await shows(".my-designs")
+  return read(`[...document.querySelectorAll(".my-designs :is(.title, .best)")].map(it => it.textContent)`)
+}
