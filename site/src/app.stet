@@ -42,6 +42,10 @@ claim never uses Storage.set except [
   sounds.save_setting,
 ]
 
+// The designs are saved as one text, and a save that the player didn't ask for could meet another
+// tab's, or the copy that's put back after a crash. One of the two would then be lost.
+claim never uses keepsakes.save_designs except [game.paint_draft, game.take_photo, keepsakes.delete]
+
 // A design is deleted only once the player has said yes.
 claim before keepsakes.delete(_) { dialog.confirm returned true }
 claim never uses Folio.delete except [keepsakes.delete]

@@ -1,9 +1,12 @@
+import random
 import test_tabs { BrowserTab, css, open_tab, wait }
 import ./player {
   address_of, copied_part, dab, figures_in, looks_wet, open_design, open_game, paint_line,
   redness_at, title_of,
 }
 import ./rules/drags { designed, line_at }
+import ./rules/folio { Page }
+import ./shots { store_designs }
 
 with test_tabs
 
@@ -35,6 +38,30 @@ test "a link works in a tab that has the game open, and again" {
     tab.click("Help")
     tab.visit(address_of(line_at(360)))
     expect title_of(tab) == "Line" and tab.count(css("dialog")) == 0
+  }
+}
+
+// The designs' text is put back after each link, as a crash's copy or another tab's save would do.
+test "a link's design that had room stays until it's deleted, whatever its save met with" {
+  set_time_limit(180s)
+  designs = List.filled_by(14, n => line_at(100 + 8 * n, name: "No {n}"))
+  var dice = random.new(each(1..=4)), kept = designs[..9].list()
+  tab = open_game()
+  store_designs(tab, kept.map(own => Page { own }))
+  for _ in 0..12 {
+    own = designs[8 + dice.below(6)]
+    if kept.has(own) and dice.below(2) == 0 {
+      player.delete(tab, own.name)
+      kept.retain(other => other != own)
+    } else {
+      before = player.saved_in(tab)
+      if dice.below(2) == 0 { tab.visit(address_of(own)) } else { open_design(own).close() }
+      tab.store(:unsent, "courtyard-designs", before)
+      if not kept.has(own) and kept.size < 12 { kept.push(own) }
+    }
+
+    if dice.below(4) == 0 { tab.reload() }
+    expect player.pages_in(tab) == kept.reversed().map(other => other.name)
   }
 }
 
