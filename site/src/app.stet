@@ -6,6 +6,7 @@ import widgets/toasts
 import ./commands
 import ./draft
 import ./game
+import ./inbox
 import ./keepsakes
 import ./rules/folio { Folio }
 import ./rules/paving { Paving }
@@ -40,18 +41,28 @@ claim never uses Storage.set except [
   keepsakes.offer_own,
   keepsakes.delete,
   sounds.save_setting,
+  inbox.add,
+  inbox.remove_settled_files,
 ]
 
 // The designs are saved as one text, and a save that the player didn't ask for could meet another
 // tab's, or the copy that's put back after a crash. One of the two would then be lost.
-claim never uses keepsakes.save_designs except [game.paint_draft, game.take_photo, keepsakes.delete]
+claim never uses keepsakes.save_designs except [
+  game.paint_draft,
+  game.take_photo,
+  keepsakes.delete,
+  keepsakes.keep_without_file,
+]
+
+claim before keepsakes.keep_without_file(_) { inbox.add returned false }
 
 // A design is deleted only once the player has said yes.
 claim before keepsakes.delete(_) { dialog.confirm returned true }
 claim never uses Folio.delete except [keepsakes.delete]
 
 // A design is kept only by "Paint it" or a link, so nothing else brings back a deleted one.
-claim never uses Folio.keep except [game.paint_draft, sharing.open_link]
+claim never uses Folio.keep except [game.paint_draft, sharing.open_link, Folio.admit]
+claim never uses inbox.add except [sharing.open_link]
 
 // A kept design's name and strokes are changed only by "Paint it".
 claim never uses Folio.touch_up except [game.paint_draft]
@@ -96,7 +107,7 @@ view Page() {
   task open_links {
     restart on router.url
 
-    sharing.open_link()
+    await sharing.open_link()
   }
 
   <main class="game light" on.keydown={commands.hear(event)} on.mousedown={keep_focus(event)}>

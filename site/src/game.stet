@@ -92,6 +92,8 @@ pub fn touch_up(own: OwnDesign) {
 }
 
 pub fn paint_draft() {
+  // In a tab that has just woken, a link that's still being read may have taken the last page.
+  await until not keepsakes.is_reading_links
   chalking = draft.chalking else return
   own = OwnDesign.named(@subject.place(), draft.name, chalking) else return
   if draft.original is some(original) {
@@ -99,11 +101,9 @@ pub fn paint_draft() {
     kept = keepsakes.touch_up(original, own) catch NoRoom(_) { return turn_to_courtyard() }
     go_to(:own(kept))
   } else {
-    keep_and_paint(own)
+    go_to(:own(keepsakes.keep(own)))
   }
 }
-
-pub fn keep_and_paint(own: OwnDesign) { go_to(:own(keepsakes.keep(own))) }
 
 pub fn refuse_link() {
   @has_bad_link = true

@@ -1,5 +1,6 @@
 // The album, which the browser keeps between visits.
 import storage
+import ./inbox
 import ./rules/album { Album, read_whole, salvage }
 import ./rules/folio { Folio }
 import ./rules/own_design { OwnDesign }
@@ -32,9 +33,26 @@ live album_writer = storage.slot(album_key, Album(), from_text: read_whole, area
 live designs_writer = storage.slot(designs_key, Folio(), from_text: folio.read_whole, area: :unsent)
 
 pub live designs = {
-  var both = @saved_designs.value
-  both.take_in(@salvaged_designs.value)
-  both
+  var all = @saved_designs.value
+  all.take_in(@salvaged_designs.value)
+  all.admit(inbox.designs)
+  all
+}
+
+live other_tabs = storage.watch(inbox.prefix, on.outside_change: hear_of_links())
+pub live is_reading_links = hear_of_links.running
+
+// A link that has gone has joined the text, which a tab that was frozen hasn't heard of.
+action hear_of_links() {
+  restart if running
+
+  await inbox.read_files()
+  read_designs()
+}
+
+task open_inbox {
+  await inbox.read_files()
+  await inbox.remove_settled_files()
 }
 
 pub live album = combined(@saved.value, @strays)
@@ -61,6 +79,17 @@ pub fn keep(own: OwnDesign) -> OwnDesign {
   save_designs(kept)
   to_paint
 }
+
+// The same for a link. It goes in the inbox even if there seems to be no need or no room, since the
+// text may be one that a crash has left behind.
+pub fn keep_link(own: OwnDesign) -> OwnDesign {
+  if not await inbox.add(own) { return keep_without_file(own) }
+  var kept = newest_designs()
+  kept.keep(own)
+}
+
+// The page's claims let a link save the designs' text only through this, and say when it may.
+fn keep_without_file(own: OwnDesign) -> OwnDesign { keep(own) }
 
 pub fn touch_up(original: OwnDesign, own: OwnDesign) -> OwnDesign {
   var kept = newest_designs()
@@ -89,13 +118,25 @@ fn newest_album() -> Album {
 }
 
 fn newest_designs() -> Folio {
-  @saved_designs.read_again()
-  @salvaged_designs.read_again()
+  read_designs()
   @designs
 }
 
+fn read_designs() {
+  @saved_designs.read_again()
+  @salvaged_designs.read_again()
+  inbox.read_settled()
+}
+
+// Each link has by now been kept, turned away, touched up or deleted, and mustn't be admitted
+// again.
 fn save_designs(kept: Folio) {
-  if kept != @saved_designs.value or @saved_designs.is_unreadable { @designs_writer.set(kept) }
+  if kept != @saved_designs.value or @saved_designs.is_unreadable {
+    @designs_writer.set(kept)
+    if @designs_writer.has_failed { return }
+  }
+
+  inbox.settle()
 }
 
 fn combined(take album: Album, other: Album) -> Album {

@@ -2,6 +2,7 @@
 import browser
 import router
 import ./game
+import ./keepsakes
 import ./rules/link
 import ./rules/own_design { OwnDesign }
 
@@ -22,13 +23,18 @@ pub fn link_to(own: OwnDesign) -> Text {
   "{window.origin}{router.url.cut('#').0}#{link.write(own)}"
 }
 
-// The design is taken off the address, or a reload would bring back one that has been deleted.
+// Once it's saved, the design is taken off the address, or a reload would bring it back after it
+// has been deleted.
 pub fn open_link() {
   (page, some(text)) = router.url.cut('#') else return
   if text.is_empty() { return }
 
   // This is decoded, since some programs escape a ~ in a link.
-  own = link.read(router.fragment())
+  if link.read(router.fragment()) is some(own) {
+    game.go_to(:own(await keepsakes.keep_link(own)))
+  } else {
+    game.refuse_link()
+  }
+
   router.replace(Href.on_this_site(page) else "/")
-  if own is some(design) { game.keep_and_paint(design) } else { game.refuse_link() }
 }

@@ -65,6 +65,43 @@ test "a link's design that had room stays until it's deleted, whatever its save 
   }
 }
 
+test "a link's design that's deleted stays deleted, even if the tab is reloaded at once" {
+  tab = open_design(line_at(360))
+  other = open_design(line_at(360, name: "Again"))
+  expect title_of(other) == "Line"
+  player.delete(tab, "Line")
+  for _ in 0..2 {
+    expect player.pages_in(tab) == [] and player.pages_in(other) == []
+    tab.reload()
+  }
+
+  other.visit(address_of(line_at(360, name: "Again")))
+  expect player.pages_in(tab) == ["Again"]
+}
+
+test "a link whose design is only in a text that a crash has left behind is kept all the same" {
+  tab = open_game()
+  others = each(0, 11)
+  stale =
+    List.filled_by(others, n => line_at(100 + 8 * n, name: "No {n}")) + [line_at(each(360, 500))]
+  store_designs(tab, stale.map(own => Page { own }))
+  tab.visit(address_of(line_at(360, name: "Friend")))
+  store_designs(tab, [])
+  expect player.pages_in(tab) == ["Friend"]
+}
+
+test "a tab that has missed a design's deletion saves it when it's chalked again" {
+  tab = open_game()
+  for _ in 0..2 {
+    tab.click("Chalk your own")
+    player.chalk(tab, [(300, 360), (700, 360)])
+    tab.store(:unsent, "courtyard-designs", shots.designs_text([]), is_heard: false)
+    tab.click("Paint it")
+    expect player.saved_in(tab)
+      == shots.designs_text([Page { own: line_at(360, name: "My design") }])
+  }
+}
+
 fn saved_texts(tab: BrowserTab) -> List<Text?> {
   tab.stored_keys(:unsent).map(key => tab.stored(:unsent, key))
     + tab.stored_keys(:local).map(key => tab.stored(:local, key))

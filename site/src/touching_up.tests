@@ -357,7 +357,10 @@ test "a touch-up holds on to its page while another tab mends or damages the sav
   tab.reload()
   touch_up(tab, "Line")
   chalk(tab, dot)
-  player.open_design(line_at(500, name: "Other")).close()
+  other = player.open_design(line_at(500, name: "Other"))
+  other.click("Take the photograph")
+  other.close()
+  expect folio.read_whole(saved_in(tab) else "") is not none
   expect pages_in(tab) == ["Other", "Line"]
   tab.store(:unsent, "courtyard-designs", "{saved_in(tab) else ""}x")
   expect pages_in(tab) == ["Other", "Line"]

@@ -79,6 +79,24 @@ pub fn Folio.keep(edit self, own: OwnDesign) -> OwnDesign {
   own
 }
 
+// Keeps the designs of links, in the order that they were opened.
+pub fn Folio.admit(edit self, linked: [OwnDesign]) {
+  claim every own in linked {
+    @pages.size >= 12 or any page in @pages { page.own.is_same_as(own) }
+  }
+
+  claim @pages.size <= max(12, old @pages.size)
+  claim every number, page in @pages {
+    if number < old @pages.size {
+      page == old @pages[number]
+    } else {
+      page.best is none and linked.has(page.own)
+    }
+  }
+
+  for own in linked { _ = @keep(own) }
+}
+
 // Puts `own` on the page of `original`, unless that has gone, another page has this design, or the
 // page's photograph is of other cells. Returns the design to paint, as `keep` does.
 pub fn Folio.touch_up(edit self, original: OwnDesign, own: OwnDesign) -> OwnDesign {

@@ -174,3 +174,15 @@ test "whichever character the second page loses, the first and the third are fou
     expect found.pages.first() == pages[0] and found.pages.last() == pages[2]
   }
 }
+
+test "links take the room that's left in order, and rename nothing" {
+  var folio = Folio()
+  for number in 0..10 { _ = folio.keep(line_at(100 + 8 * number, name: "{number}")) }
+  ten = names_in(folio)
+  folio.admit(
+    [(100, "Kept"), (300, "A"), (300, "A again"), (400, "B"), (500, "C")].map(
+      ((y, name)) => line_at(y, name: name)
+    )
+  )
+  expect names_in(folio) == ten + ["A", "B"]
+}

@@ -64,7 +64,7 @@ view PaintButton(can_paint: Bool) {
     class="primary whole-row"
     aria-describedby="shortfall"
     disabled={not can_paint}
-    on.click={game.paint_draft()}
+    on.click={await game.paint_draft()}
   >
     <Icon name={icons.brush}/>"Paint it"
   </button>
