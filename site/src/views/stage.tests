@@ -1,4 +1,4 @@
-import test_tabs { css, wait }
+import test_tabs { BrowserTab, css, wait }
 import ../player {
   canvas, dab, looks_wet, move_to, open_game, pixels_per_unit, put_brush_aside, redness_at,
 }
@@ -178,4 +178,23 @@ test "Tab still reaches the buttons, and a press on the courtyard takes the keys
   expect tab.is_focused("Take the photograph")
   dab(tab, 500.0, 360.0)
   expect tab.is_focused(canvas())
+}
+
+// How many cells get wet in a second and a half of Up and Space, from the bucket.
+fn cells_wet_by_keys(tab: BrowserTab) -> Int {
+  for key in ["up", "space"] { tab.key_down(key) }
+  wait(1.5s)
+  for key in ["up", "space"] { tab.key_up(key) }
+  player.figures_in(tab, ".sum").sum()
+}
+
+// At full speed it's over 800.
+fn is_slow_stroke(cells: Int) -> Bool { 300 < cells < 400 }
+
+test "Shift that's held while the gardener paints slows the stroke that takes the brush" {
+  tab = test_tabs.open_tab("/")
+  tab.set_frame_rate(10)
+  tab.key_down("shift")
+  cells = cells_wet_by_keys(tab)
+  expect is_slow_stroke(cells)
 }
