@@ -2,6 +2,7 @@ import test_tabs { BrowserTab, css, wait }
 import ../player {
   canvas, dab, looks_wet, move_to, open_game, pixels_per_unit, put_brush_aside, redness_at,
 }
+import ../rules/drags { line_at }
 
 with test_tabs
 
@@ -188,7 +189,7 @@ fn cells_wet_by_keys(tab: BrowserTab) -> Int {
   player.figures_in(tab, ".sum").sum()
 }
 
-// At full speed it's over 800.
+// At full speed it's about 800.
 fn is_slow_stroke(cells: Int) -> Bool { 300 < cells < 400 }
 
 test "Shift that's held while the gardener paints slows the stroke that takes the brush" {
@@ -197,4 +198,64 @@ test "Shift that's held while the gardener paints slows the stroke that takes th
   tab.key_down("shift")
   cells = cells_wet_by_keys(tab)
   expect is_slow_stroke(cells)
+}
+
+// What can come between a change of Shift and a stroke.
+type Interlude = nothing | new_round | photograph | album | gardener | chalking | link | lost_focus
+
+fn sit_through(tab: BrowserTab, interlude: Interlude, meanwhile: fn()) {
+  match interlude {
+    :photograph => tab.press("p")
+    :album => tab.click("Album")
+    :gardener => tab.click("Show me")
+    :chalking => tab.click("Chalk your own")
+    :lost_focus => tab.focus("Help")
+    :nothing | :new_round | :link => {}
+  }
+
+  meanwhile()
+  match interlude {
+    :new_round => tab.press("r")
+    :photograph | :album => tab.press("escape")
+    :chalking => tab.click("Cancel")
+    :link => tab.visit(player.address_of(line_at(360)))
+    :lost_focus => tab.focus(canvas())
+    :nothing | :gardener => {}
+  }
+}
+
+test "a stroke is slow just if Shift is down, whenever it went down or up" {
+  set_time_limit(180s)
+  tab = open_game()
+  tab.set_frame_rate(10)
+  interlude = each(Interlude.all)
+  for (was_down, is_down) in [(false, true), (true, true), (true, false), (false, false)] {
+    tab.click("Start over")
+    if was_down { tab.key_down("shift") }
+    sit_through(tab, interlude, () => {
+      if is_down and not was_down { tab.key_down("shift") }
+      if was_down and not is_down { tab.key_up("shift") }
+    })
+
+    cells = cells_wet_by_keys(tab)
+    expect if is_down { is_slow_stroke(cells) } else { cells > 750 }
+    if is_down { tab.key_up("shift") }
+  }
+}
+
+test "Shift slows a stroke from when it goes down until it's let go" {
+  tab = open_game()
+  tab.set_frame_rate(10)
+  for key in ["up", "space"] { tab.key_down(key) }
+  wait(500ms)
+  var gains = List<Int>()
+  for is_down in [true, false] {
+    if is_down { tab.key_down("shift") } else { tab.key_up("shift") }
+    wait(300ms)
+    before = player.figures_in(tab, ".sum").sum()
+    wait(500ms)
+    gains.push(player.figures_in(tab, ".sum").sum() - before)
+  }
+
+  expect gains[0] < 180 and gains[1] > 240
 }
