@@ -29,7 +29,7 @@ pub view Stage() {
     on.pointerup={game.lift(event.id)}
     on.pointercancel={game.lift(event.id)}
     on.keydown={hold_key(event)}
-    on.keyup={if key_for(event.code) is some(key) { game.release(key) }}
+    on.keyup={release_key(event)}
     on.blur={game.let_go()}
     on.contextmenu.prevent={}
     on.mount={await animate(element)}
@@ -46,10 +46,23 @@ fn press(event: PointerEvent) {
 }
 
 fn hold_key(event: KeyEvent) {
-  if event.ctrl or event.meta or event.alt { return }
-  key = key_for(event.code) else return
-  event.prevent_default()
-  game.hold(key)
+  if not (event.ctrl or event.meta or event.alt) and key_for(event.code) is some(key) {
+    event.prevent_default()
+    game.hold(key)
+  }
+
+  follow_shift(event)
+}
+
+fn release_key(event: KeyEvent) {
+  if key_for(event.code) is some(key) { game.release(key) }
+  follow_shift(event)
+}
+
+// Shift may have gone down in an earlier round or in a dialog, but every key says whether it's
+// down.
+fn follow_shift(event: KeyEvent) {
+  if event.shift { game.hold(:slow) } else { game.release(:slow) }
 }
 
 fn ground_under(event: PointerEvent) -> Vector { at(event.x, event.y) * (grid.width / event.width) }
