@@ -270,7 +270,15 @@ dialog.developed > * { margin: 0 }
 /* With no room beside it, the picture goes above the score, and leaves it 300px of the height. */
 @media (max-aspect-ratio: 1 / 1), (max-width: 640px) and (min-height: 480px) {
   dialog.developed { grid-template-columns: minmax(0, 1fr); gap: 18px; width: 100%; padding: 18px }
-  .developed .print { position: static; justify-self: center; width: clamp(200px, (100dvh - 300px) * 4 / 3, 100%) }
+  .developed .print {
+    position: static;
+    justify-self: center;
+    width: clamp(200px, (100dvh - 300px) * 4 / 3, 100%);
+    padding: min(2.5%, 1.5dvh) min(2.5%, 1.5dvh) 0;
+  }
+
+  /* A failed save also brings a message along the window's bottom edge. */
+  .developed:has(.notice) .print { width: clamp(190px, (100dvh - 350px) * 4 / 3, 100%) }
 }
 
 @media (max-aspect-ratio: 1 / 1), (max-width: 640px), (max-height: 520px) {

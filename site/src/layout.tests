@@ -350,3 +350,18 @@ test "whatever its dialog says, a photograph opens in view in a window of any sh
     expect_photograph_in_view(tab, width, height)
   }
 }
+
+test "on a small phone, the message about a failed save covers nothing that has to be in view" {
+  set_time_limit(120s)
+  tab = player.open_design(line_at(360, name: "W".repeat(24)))
+  tab.set_storage_full(true)
+  player.paint_line(tab, 360.0)
+  for (width, height) in [(320, 480), (375, 553), (568, 320)] {
+    expect_photograph_in_view(tab, width, height)
+    tab.press("p")
+    message = tab.bounding_box(css("[role=alert]", showing: "couldn't be saved"))
+    parts = tab.bounding_boxes(css(".print canvas, dialog .notice, .final"))
+    expect parts.size == 3 and not parts.any(part => part.overlaps(message))
+    tab.press("escape")
+  }
+}

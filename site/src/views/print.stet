@@ -37,12 +37,12 @@ pub view PrintDialog(subject: Subject, shot: Shot) {
         <Stars count={@tally.stars()}/>
         if @standing == :kept { <span class="badge primary">"Your best here"</span> }
       </div>
-      <h2>{verdict(@tally, @standing)}</h2>
-      <Reckoning tally={@tally} is_marked={@is_marked}/>
-      <p class="next-star">{next_star(@tally)}</p>
       if @standing == :missing {
         <p class="notice" role="alert">"This photograph isn't in your album."</p>
       }
+      <h2>{verdict(@tally, @standing)}</h2>
+      <Reckoning tally={@tally} is_marked={@is_marked}/>
+      <p class="next-star">{next_star(@tally)}</p>
       <NotKept/>
       <label>
         <input type="checkbox" role="switch" checked={edit @is_marked}/>
@@ -109,7 +109,7 @@ fn verdict(tally: Tally, standing: Standing) -> Str {
     1 => "You can tell what it was"
     2 => "The neighbors come out to see"
     _ if standing == :kept => "Gone soon, and kept for good"
-    else => "Gone soon, and good while it lasted"
+    else => "Gone soon, but well done"
   }
 }
 
