@@ -61,7 +61,7 @@ claim before keepsakes.delete(_) { dialog.confirm returned true }
 claim never uses Folio.delete except [keepsakes.delete]
 
 // A design is kept only by "Paint it" or a link, so nothing else brings back a deleted one.
-claim never uses Folio.keep except [game.paint_draft, sharing.open_link, Folio.admit]
+claim never uses Folio.keep except [game.paint_draft, sharing.open_link, keepsakes.with_links]
 claim never uses inbox.add except [sharing.open_link]
 
 // A kept design's name and strokes are changed only by "Paint it".

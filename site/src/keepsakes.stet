@@ -33,10 +33,15 @@ live album_writer = storage.slot(album_key, Album(), from_text: read_whole, area
 live designs_writer = storage.slot(designs_key, Folio(), from_text: folio.read_whole, area: :unsent)
 
 pub live designs = {
-  var all = @saved_designs.value
-  all.take_in(@salvaged_designs.value)
-  all.admit(inbox.designs)
-  all
+  var both = @saved_designs.value
+  both.take_in(@salvaged_designs.value)
+  with_links(both)
+}
+
+// The page's claim about who keeps a design lets this off, so it does nothing else.
+fn with_links(take kept: Folio) -> Folio {
+  kept.admit(inbox.designs)
+  kept
 }
 
 live other_tabs = storage.watch(inbox.prefix, on.outside_change: hear_of_links())

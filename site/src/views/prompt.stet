@@ -1,4 +1,4 @@
-// A few words over the courtyard, for someone who isn't painting yet.
+// A few words over the courtyard, for someone who isn't painting yet, or is chalking.
 import icons { Icon }
 import ../draft
 import ../game
