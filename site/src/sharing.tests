@@ -216,3 +216,53 @@ test "the link is shown if the browser won't copy it" with Copier = Refusing {} 
   expect tab.value(field).ends_with(address_of(own)) and tab.is_focused(field)
   expect not tab.is_visible("Link copied.")
 }
+
+const line_link = "#circle.TGluZQ.wlFo21Fo.2e131dbe"
+
+test "the README's link begins a round of Line, which is kept with no photograph of dry stones" {
+  tab = open_tab("/{line_link}")
+  expect title_of(tab) == "Line" and figures_in(tab, ".total") == [0, 1312]
+  tab.click("Take the photograph")
+  expect tab.is_visible("Only dry stones")
+  for words in ["Your best here", "isn't in your album"] {
+    expect not tab.has_text(css("dialog"), words)
+  }
+
+  tab.reload()
+  expect player.pages_in(tab) == ["Line"]
+}
+
+test "a query stays on the address when its link is taken off, and is in a copied link" {
+  address = "/?from=friend{line_link}"
+  tab = open_tab(address)
+  expect title_of(tab) == "Line" and tab.address() == "/?from=friend"
+  for button in ["Album", "Copy link to Line"] { tab.click(button) }
+  [_, "", _, copied] = (tab.copied() else "").split('/').list() else panic("it's a whole address")
+  expect "/{copied}" == address
+}
+
+test "links and a chalked design get their pages in the order that they came" {
+  set_time_limit(120s)
+  tab = open_design(line_at(360))
+  tab.visit("/#circle.RnJpZW5k.wlH021H0.c739b698")
+  tab.click("Chalk your own")
+  player.chalk(tab, [(300, 420), (700, 420)])
+  tab.type("Name", "Mine")
+  tab.click("Paint it")
+  tab.visit("/#circle.TDA.wlDI21DI.46a616d3")
+  tab.reload()
+  expect player.pages_in(tab) == ["L0", "Mine", "Friend", "Line"]
+}
+
+test "a link that had no room doesn't take the room that's made later" {
+  set_time_limit(120s)
+  tab = open_game()
+  twelve = List.filled_by(12, n => line_at(100 + 8 * n, name: "No {n}"))
+  store_designs(tab, twelve.map(own => Page { own }))
+  tab.visit(address_of(line_at(360)))
+  expect tab.has_text(css(".panel"), "Not kept: you already have 12 designs.")
+  tab.reload()
+  player.delete(tab, "No 0")
+  tab.reload()
+  expect player.pages_in(tab) == twelve[1..].reversed().map(own => own.name)
+}

@@ -379,3 +379,38 @@ test "with no room to save it, a touch-up can still be painted, and the page sta
   expect score_in(tab) == [0, 1424] and saved_in(tab) == before
   expect tab.is_visible("Your changes couldn't be saved on this device.")
 }
+
+test "a link's design that's touched up has one page, until its link is opened again" {
+  set_time_limit(120s)
+  tab = player.open_design(line_at(360))
+  touch_up(tab, "Line")
+  chalk(tab, dot)
+  tab.type("Name", "Dotted")
+  tab.click("Paint it")
+  tab.reload()
+  expect pages_in(tab) == ["Dotted"]
+  tab.visit(address_of(line_at(360)))
+  expect score_in(tab) == [0, 1312]
+  tab.reload()
+  expect pages_in(tab) == ["Line", "Dotted"]
+}
+
+test "the prompt follows a touch-up's cells, and the same cells chalked afresh keep their page" {
+  set_time_limit(120s)
+  tab = player.open_design(line_at(360))
+  player.paint_line(tab, 360.0)
+  best = photographed_score(tab).with_commas()
+  tab.click("Keep painting")
+  touch_up(tab, "Line")
+  tab.click("Undo")
+  expect cells_chalked(tab) == 0
+  expect tab.texts(css(".prompt")) == ["Drag to chalk a line, or tap for a dot."]
+  chalk(tab, dot)
+  expect cells_chalked(tab) == 112 and notices_in(tab) == [own_page] and tab.is_disabled("Paint it")
+  tab.click("Undo")
+  chalk(tab, line.reversed())
+  expect cells_chalked(tab) == 1312 and tab.count(css(".prompt")) == 0
+  tab.click("Paint it")
+  tab.reload()
+  expect pages_in(tab) == ["Line", best]
+}

@@ -229,3 +229,10 @@ test "a megabyte of nested brackets doesn't hang the page, or hide a later versi
   tab = open_album_saved_as(album_text([brackets, fish]), :unsent)
   expect figures_in(tab, ".best") == [4000] and tab.is_visible(apology)
 }
+
+test "an open tab holds on to a damaged text's pages if a sound text takes its place" {
+  area = each<TabStorageArea>(:unsent, :local)
+  tab = open_album_saved_as(album_text([good_fish(), short_circle()]), area)
+  store_album(tab, [(:tea, shot_with(:tea, 300, 0))], area: area)
+  expect figures_in(tab, ".best") == [4000, 300] and not tab.is_visible(apology)
+}

@@ -259,3 +259,19 @@ test "Shift slows a stroke from when it goes down until it's let go" {
 
   expect gains[0] < 180 and gains[1] > 240
 }
+
+test "Shift alone doesn't take the brush" {
+  tab = test_tabs.open_tab("/")
+  tab.press("shift")
+  expect tab.is_visible("Take the brush")
+}
+
+test "a nudge of the mouse is ignored while Shift is held" {
+  tab = open_game()
+  move_to(tab, 100.0, 300.0)
+  wait(1s)
+  tab.key_down("shift")
+  move_to(tab, 800.0, 500.0)
+  wait(2s)
+  expect tab.is_visible("dries in about 40 s")
+}
