@@ -7,17 +7,18 @@ import ./commands
 import ./draft
 import ./game
 import ./inbox
-import ./keepsakes
 import ./rules/folio { Folio }
 import ./rules/paving { Paving }
 import ./rules/reservoir { Reservoir }
 import ./rules/round { Round }
+import ./saved_album
+import ./saved_designs
 import ./sharing { BrowserCopier, Copier }
 import ./sounds
 import ./views/album { AlbumDialog }
 import ./views/chalking
-import ./views/own_pages
 import ./views/help { HelpDialog }
+import ./views/own_pages
 import ./views/panel { Panel }
 import ./views/picker
 import ./views/print { PrintDialog }
@@ -35,11 +36,11 @@ claim never uses Reservoir.soak_up except [Round.step]
 
 // Only these write to the browser's storage. What they write is only tested.
 claim never uses Storage.set except [
-  keepsakes.offer,
-  keepsakes.keep,
-  keepsakes.touch_up,
-  keepsakes.offer_own,
-  keepsakes.delete,
+  saved_album.offer,
+  saved_designs.keep,
+  saved_designs.touch_up,
+  saved_designs.offer,
+  saved_designs.delete,
   sounds.save_setting,
   inbox.add,
   inbox.remove_settled_files,
@@ -47,21 +48,21 @@ claim never uses Storage.set except [
 
 // The designs are saved as one text, and a save that the player didn't ask for could meet another
 // tab's, or the copy that's put back after a crash. One of the two would then be lost.
-claim never uses keepsakes.save_designs except [
+claim never uses saved_designs.save except [
   game.paint_draft,
   game.take_photo,
-  keepsakes.delete,
-  keepsakes.keep_without_file,
+  saved_designs.delete,
+  saved_designs.keep_without_file,
 ]
 
-claim before keepsakes.keep_without_file(_) { inbox.add returned false }
+claim before saved_designs.keep_without_file(_) { inbox.add returned false }
 
 // A design is deleted only once the player has said yes.
-claim before keepsakes.delete(_) { dialog.confirm returned true }
-claim never uses Folio.delete except [keepsakes.delete]
+claim before saved_designs.delete(_) { dialog.confirm returned true }
+claim never uses Folio.delete except [saved_designs.delete]
 
 // A design is kept only by "Paint it" or a link, so nothing else brings back a deleted one.
-claim never uses Folio.keep except [game.paint_draft, sharing.open_link, keepsakes.with_links]
+claim never uses Folio.keep except [game.paint_draft, sharing.open_link, saved_designs.with_links]
 claim never uses inbox.add except [sharing.open_link]
 
 // A kept design's name and strokes are changed only by "Paint it".

@@ -1,7 +1,7 @@
 // The state of the game, and the things that a player can do to it.
 import ./controls { Controls, Key }
 import ./draft
-import ./keepsakes
+import ./inbox
 import ./rules/brush { Hand, ticks_per_second }
 import ./rules/folio { NoRoom }
 import ./rules/gardener { Gardener }
@@ -12,6 +12,8 @@ import ./rules/reservoir { top_speed }
 import ./rules/round { Round }
 import ./rules/subject { Subject }
 import ./rules/vector { Vector, at }
+import ./saved_album
+import ./saved_designs
 import ./sounds
 
 const tick_ms = 1000.0 / F64(ticks_per_second)
@@ -56,12 +58,12 @@ pub live own_cells: List<Bool>? = match (draft.chalking, @subject) {
 }
 
 // Whether the design that's being painted has no page in the album.
-pub live is_unkept = @subject is :own(own) and not keepsakes.designs.has(own)
+pub live is_unkept = @subject is :own(own) and not saved_designs.folio.has(own)
 
 // Whether "Paint it" would leave the page that's being touched up alone, for its photograph's sake.
 // The pages' cells are worked out apart, since that's too slow to do at each move of the chalk.
-live is_photographed = draft.original is some(own) and keepsakes.designs.best_of(own) is not none
-live kept_cells = keepsakes.designs.cells_in(@subject.place())
+live is_photographed = draft.original is some(own) and saved_designs.folio.best_of(own) is not none
+live kept_cells = saved_designs.folio.cells_in(@subject.place())
 
 pub live needs_own_page =
   @is_photographed and @own_cells is some(cells) and not @kept_cells.has(cells)
@@ -93,15 +95,15 @@ pub fn touch_up(own: OwnDesign) {
 
 pub fn paint_draft() {
   // In a tab that has just woken, a link that's still being read may have taken the last page.
-  await until not keepsakes.is_reading_links
+  await until not inbox.is_reading
   chalking = draft.chalking else return
   own = OwnDesign.named(@subject.place(), draft.name, chalking) else return
   if draft.original is some(original) {
     // With no room, chalking goes on, and the panel says why.
-    kept = keepsakes.touch_up(original, own) catch NoRoom(_) { return turn_to_courtyard() }
+    kept = saved_designs.touch_up(original, own) catch NoRoom(_) { return turn_to_courtyard() }
     go_to(:own(kept))
   } else {
-    go_to(:own(keepsakes.keep(own)))
+    go_to(:own(saved_designs.keep(own)))
   }
 }
 
@@ -144,8 +146,8 @@ pub fn take_photo() {
   shot = Shot { photo: @sight, ticks: @round.ticks }
   sounds.shutter(@tally.stars())
   match @subject {
-    :given(place) => keepsakes.offer(place, shot)
-    :own(own) => keepsakes.offer_own(own, shot)
+    :given(place) => saved_album.offer(place, shot)
+    :own(own) => saved_designs.offer(own, shot)
   }
 
   show(:photograph(shot))
@@ -251,7 +253,7 @@ fn tick_for_player() {
 
 // A page is found by its cells, so once it has gone, a later page could be mistaken for it.
 task forget_deleted_page {
-  run while draft.original is some(own) and not keepsakes.designs.has(own)
+  run while draft.original is some(own) and not saved_designs.folio.has(own)
 
   draft.forget_original()
 }

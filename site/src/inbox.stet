@@ -8,8 +8,9 @@ import page
 import storage
 import ./rules/link
 import ./rules/own_design { OwnDesign }
+import ./saved_designs
 
-pub const prefix = "courtyard-links/"
+const prefix = "courtyard-links/"
 
 // Links that open together can have the same turn, and their ids then put them in order.
 data Arrival { turn: Int, id: Text, own: OwnDesign }
@@ -32,12 +33,28 @@ fn Arrival.at(key: Str) -> Arrival? {
   Arrival { turn: try turn.to_int(), id, own: try link.read(design) }
 }
 
-pub fn read_files() {
+fn read_files() {
   files = await Storage.files(prefix) else return
   @arrivals = files.filter_map(((key, _)) => Arrival.at(key)).sorted_by(arrival => arrival.turn)
 }
 
 pub fn read_settled() { @settled.read_again() }
+
+task open_inbox {
+  await read_files()
+  await remove_settled_files()
+}
+
+live other_tabs = storage.watch(prefix, on.outside_change: hear_of_links())
+pub live is_reading = hear_of_links.running
+
+// A link that has gone has joined the designs' text, which a tab that was frozen hasn't heard of.
+action hear_of_links() {
+  restart if running
+
+  await read_files()
+  saved_designs.read_again()
+}
 
 // Returns true once it's on disk, or false if the browser refuses it.
 pub fn add(own: OwnDesign) -> Bool {
@@ -53,7 +70,7 @@ pub fn settle() {
   if not ids.is_empty() { @settled.change(it => it.ids.extend(ids)) }
 }
 
-pub fn remove_settled_files() {
+fn remove_settled_files() {
   keys =
     @arrivals.filter(arrival => @settled.value.ids.has(arrival.id)).map(arrival => arrival.key())
   for key in keys { _ = await Storage.set_file(key, none) }

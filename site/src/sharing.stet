@@ -2,9 +2,9 @@
 import browser
 import router
 import ./game
-import ./keepsakes
 import ./rules/link
 import ./rules/own_design { OwnDesign }
+import ./saved_designs
 
 // The clipboard is behind a port so that a test can have it refuse.
 pub port Copier {
@@ -31,7 +31,7 @@ pub fn open_link() {
 
   // This is decoded, since some programs escape a ~ in a link.
   if link.read(router.fragment()) is some(own) {
-    game.go_to(:own(await keepsakes.keep_link(own)))
+    game.go_to(:own(await saved_designs.keep_link(own)))
   } else {
     game.refuse_link()
   }

@@ -58,6 +58,16 @@ pub fn Folio.has(self, own: OwnDesign) -> Bool { @find(own) is not none }
 pub fn Folio.is_full(self) -> Bool { @pages.size >= most_designs }
 pub fn Folio.best_of(self, own: OwnDesign) -> Shot? { @pages[try @find(own)].best }
 
+// The same design, with the name and the strokes that it has on its page.
+pub fn Folio.as_kept(self, own: OwnDesign) -> OwnDesign? {
+  claim (result is none) == every page in @pages { not page.own.is_same_as(own) }
+  claim if result is some(kept) {
+    kept.is_same_as(own) and any page in @pages { page.own == kept }
+  }
+
+  @pages[try @find(own)].own
+}
+
 pub fn Folio.cells_in(self, place: Place) -> List<List<Bool>> {
   @pages.filter(page => page.own.place == place).map(page => page.own.design().covers)
 }
@@ -74,7 +84,7 @@ pub fn Folio.keep(edit self, own: OwnDesign) -> OwnDesign {
 
   claim @pages == old @pages + if is_new and old @pages.size < 12 { [Page { own }] } else { [] }
 
-  if @find(own) is some(number) { return @pages[number].own }
+  if @as_kept(own) is some(kept) { return kept }
   if not @is_full() { @pages.push(Page { own }) }
   own
 }

@@ -1,28 +1,29 @@
 // The best photograph from each courtyard, side by side.
 import ../game
-import ../keepsakes
 import ../rules/photo { star_percents }
 import ../rules/places { Place }
-import ./own_pages { MyDesigns, MyDesignsButton }
+import ../saved_album
+import ../saved_designs
 import ./heading { DialogHeading }
 import ./modal { Modal }
+import ./own_pages { MyDesigns, MyDesignsButton }
 import ./picker { Sketch }
 import ./print { Print, SaveButton }
 import ./stars { Stars }
 
 pub view AlbumDialog() {
-  live stars = Place.all.sum(place => keepsakes.stars_at(place))
+  live stars = Place.all.sum(place => saved_album.stars_at(place))
 
   <Modal class="album light" aria-label="Album">
     <DialogHeading title="Album">
-      if keepsakes.album.best.is_empty() and keepsakes.designs.pages.is_empty() {
+      if saved_album.album.best.is_empty() and saved_designs.folio.pages.is_empty() {
         "Your best photograph of each courtyard will be kept here."
       } else {
         "{@stars} of {Place.all.size * star_percents.size} stars"
       }
     </DialogHeading>
     <MyDesignsButton/>
-    if keepsakes.is_damaged {
+    if saved_album.is_damaged or saved_designs.is_damaged {
       <p class="damaged" role="status">"Some saved photographs couldn't be read."</p>
     }
     <ul>
@@ -35,7 +36,7 @@ pub view AlbumDialog() {
 view Leaf(place: Place) {
   <li class="print">
     <button class="plain" aria-label="Paint {place.title}" on.click={game.go_to(:given(place))}>
-      if keepsakes.album.best.get(place) is some(shot) {
+      if saved_album.album.best.get(place) is some(shot) {
         <Print subject={:given(place)} shot={shot} scale={0.5}/>
       } else {
         <span class="blank"><Sketch subject={:given(place)}/></span>
@@ -43,8 +44,8 @@ view Leaf(place: Place) {
     </button>
     <div class="caption">
       <span class="title">{place.title}</span>
-      shot = keepsakes.album.best.get(place) else return
-      tally = keepsakes.tallies.get(place) else return
+      shot = saved_album.album.best.get(place) else return
+      tally = saved_album.tallies.get(place) else return
       <span class="best">{tally.written_score()}</span>
       <Stars count={tally.stars()}/>
       <SaveButton subject={:given(place)} shot={shot}/>

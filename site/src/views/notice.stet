@@ -1,8 +1,8 @@
 // What has gone wrong with a design of the player's own.
 import ../draft
 import ../game
-import ../keepsakes
 import ../rules/folio { most_designs }
+import ../saved_designs
 
 pub view Notice() {
   if game.has_bad_link {
@@ -12,7 +12,7 @@ pub view Notice() {
 }
 
 pub view NotKept() {
-  if game.is_unkept and keepsakes.designs.is_full() {
+  if game.is_unkept and saved_designs.folio.is_full() {
     <p class="notice" role="alert">"Not kept: you already have {most_designs} designs."</p>
   }
 }

@@ -2,16 +2,16 @@
 import icons { Icon }
 import widgets/dialog
 import ../game
-import ../keepsakes
 import ../rules/folio { Page, most_designs }
 import ../rules/own_design { OwnDesign }
+import ../saved_designs
 import ./copy_link { CopyLink }
 import ./picker { Sketch }
 import ./print { Print, SaveButton }
 import ./stars { Stars }
 
 pub view MyDesigns() {
-  live pages = keepsakes.designs.pages.reversed()
+  live pages = saved_designs.folio.pages.reversed()
 
   <section id="my-designs" class="my-designs" aria-label="My designs" tabindex="-1">
     <h3>"My designs"</h3>
@@ -87,6 +87,6 @@ action ask_to_delete(own: OwnDesign) {
   question = "Delete “{own.name}”?"
   detail = "The design and its photograph will leave your album."
   if await dialog.confirm(question, detail: detail, accept: "Delete", is_destructive: true) {
-    keepsakes.delete(own)
+    saved_designs.delete(own)
   }
 }

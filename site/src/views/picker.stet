@@ -1,10 +1,10 @@
 // A button for each courtyard, with a sketch of its design.
 import ../draft
 import ../game
-import ../keepsakes
 import ../rules/design { Stroke, half_width }
 import ../rules/places { Place }
 import ../rules/subject { Subject }
+import ../saved_album
 import ./stars { Stars }
 
 pub view Picker() {
@@ -17,7 +17,7 @@ pub view Picker() {
         on.click={game.go_to(:given(place))}
       >
         <Sketch subject={:given(place)}/>
-        <Stars count={keepsakes.stars_at(place)}/>
+        <Stars count={saved_album.stars_at(place)}/>
       </button>
     }
   </nav>

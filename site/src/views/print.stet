@@ -5,10 +5,11 @@ import unicode
 import ../drawing/pen { pen_for }
 import ../drawing/print { draw_marking, draw_print, mounted }
 import ../game
-import ../keepsakes
 import ../rules/photo { Shot, Tally, star_percents }
 import ../rules/standing { Standing, standing_of }
 import ../rules/subject { Subject }
+import ../saved_album
+import ../saved_designs
 import ./copy_link { CopyLink }
 import ./modal { Modal }
 import ./notice { NotKept }
@@ -17,7 +18,7 @@ import ./stars { Stars }
 pub view PrintDialog(subject: Subject, shot: Shot) {
   var is_marked = false
   live tally = shot.photo.tally(subject.design())
-  live standing = standing_of(shot, subject.design(), keepsakes.best_of(subject))
+  live standing = standing_of(shot, subject.design(), best_of(subject))
 
   // The button that takes the focus may be below the fold, and the browser scrolls to it.
   task show_picture { Window.scroll("photograph", 0, 0) }
@@ -51,6 +52,11 @@ pub view PrintDialog(subject: Subject, shot: Shot) {
       <Choices subject={subject} has_star={@tally.stars() > 0} on.save={save(subject, shot)}/>
     </div>
   </Modal>
+}
+
+table best_of(subject: Subject) -> Shot? {
+  :given(place) => saved_album.album.best.get(place)
+  :own(own)     => saved_designs.folio.best_of(own)
 }
 
 pub view Print(subject: Subject, shot: Shot, scale: F64, is_marked: Bool = false) {

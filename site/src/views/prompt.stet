@@ -2,7 +2,7 @@
 import icons { Icon }
 import ../draft
 import ../game
-import ../keepsakes
+import ../saved_designs
 
 pub view Prompt() {
   if draft.chalking is some(chalking) {
@@ -29,7 +29,7 @@ pub view Prompt() {
 view OwnPagePrompt() {
   <div class="prompt" role="alert">
     <span class="notice">
-      if keepsakes.designs.is_full() {
+      if saved_designs.folio.is_full() {
         <span class="reason">"This needs a page of its own. "</span>
         "No room: delete a design first."
       } else {
