@@ -7,7 +7,7 @@ import ./rules/places { Place }
 const album_key = "courtyard-album"
 
 // This area outlasts a browser that's killed. One slot reads all or nothing, and a second reads a
-// damaged text's good pages.
+// damaged text's good pages, which it holds on to even if a sound text takes that one's place.
 live whole = storage.slot(album_key, Album(), from_text: read_whole, area: :unsent)
 live salvaged = storage.slot(album_key, Album(), from_text: salvage, area: :unsent)
 

@@ -1,5 +1,6 @@
 // The best photograph from each courtyard. Scores aren't stored, but counted from the photographs.
 import json { Json }
+import ./damaged_text { pages_in }
 import ./photo { Shot, Tally }
 import ./places { Place }
 
@@ -28,7 +29,7 @@ pub fn Album.tallies(self) -> Map<Place, Tally> {
   counted
 }
 
-// Keeps the photograph if it beats the one that's there, and says whether it did. A tie doesn't.
+// Keeps a new photograph if it earns the page, and says whether it did.
 pub fn Album.offer(edit self, place: Place, shot: Shot) -> Bool {
   spec beats_page = if (old @best).get(place) is some(was) {
     score(place, shot) > score(place, was)
@@ -38,10 +39,7 @@ pub fn Album.offer(edit self, place: Place, shot: Shot) -> Bool {
   claim if result { @best.get(place) == shot } else { identical(self, old self) }
   claim every other: Place { other == place or @best.get(other) == old @best.get(other) }
 
-  // A saved photograph can score less than nothing, if its design has changed since it was taken.
-  design = place.design()
-  kept = @best.get(place)?.photo.tally(design).score() else 0
-  if shot.photo.tally(design).score() <= max(0, kept) { return false }
+  if not shot.earns_page(@best.get(place), place.design()) { return false }
   @best[place] = shot
   true
 }
@@ -53,16 +51,12 @@ pub fn Album.take_in(edit self, other: Album) {
     @best.get(place) == old @best.get(place) or @best.get(place) == other.best.get(place)
   }
 
-  for place, shot in other.best { @keep(place, shot) }
+  for place, shot in other.best { @restore(place, shot) }
 }
 
 // A photograph that has been saved once takes a blank page, whatever it scores now.
-fn Album.keep(edit self, place: Place, shot: Shot) {
-  if @best.has(place) {
-    design = place.design()
-    if shot.photo.tally(design).score() <= @best[place].photo.tally(design).score() { return }
-  }
-
+fn Album.restore(edit self, place: Place, shot: Shot) {
+  if @best.get(place) is some(best) and not shot.beats(best, place.design()) { return }
   @best[place] = shot
 }
 
@@ -89,27 +83,8 @@ fn album_of(pages: [(Place, Shot)]) -> Album {
   for done, page in pages {
     invariant every earlier in pages[..done] { album.is_as_good_as(earlier.0, earlier.1) }
 
-    album.keep(page.0, page.1)
+    album.restore(page.0, page.1)
   }
 
   album
-}
-
-// A page has few brackets inside it, though a later version's might have more. To try every pair of
-// brackets, however many it encloses, could hang the page.
-const deepest_page = 8
-
-// A page is written in brackets. Each pair of those is tried by itself, so that it doesn't
-// matter if the text around it isn't JSON.
-pub fn pages_in<Page: Json + Owned>(text: Str, opening: u8, closing: u8) -> List<Page> {
-  var pages = List<Page>(), openings = List<Int>()
-  for at, byte in text.bytes {
-    if byte == opening { openings.push(at) }
-    if openings.size > deepest_page { _ = openings.remove(0) }
-    if byte == closing and openings.pop() is some(start) {
-      if json.try_decode<Page>(text[start..=at]) is some(page) { pages.push(page) }
-    }
-  }
-
-  pages
 }

@@ -1,6 +1,6 @@
 // "My designs": the designs that a player has kept, each with its best photograph.
 import json { Json }
-import ./album
+import ./damaged_text { pages_in }
 import ./link
 import ./own_design { OwnDesign }
 import ./photo { Shot }
@@ -163,7 +163,7 @@ pub fn Folio.touch_up(edit self, original: OwnDesign, own: OwnDesign) -> OwnDesi
   @keep(own)
 }
 
-// Keeps a photograph that was painted for `own`, if that has a page and this beats what's there.
+// Keeps a new photograph if `own` has a page and it earns that, and says whether it did.
 pub fn Folio.offer(edit self, own: OwnDesign, shot: Shot) -> Bool {
   claim @pages.size == old @pages.size
   claim result
@@ -184,16 +184,8 @@ pub fn Folio.offer(edit self, own: OwnDesign, shot: Shot) -> Bool {
   }
 
   number = @find(own) else return false
-  shot.photo.tally(own.design()).score() > 0 and @pages[number].improve(shot)
-}
-
-fn Page.improve(edit self, shot: Shot) -> Bool {
-  design = @own.design()
-  if @best is some(kept) and shot.photo.tally(design).score() <= kept.photo.tally(design).score() {
-    return false
-  }
-
-  @best = shot
+  if not shot.earns_page(@pages[number].best, own.design()) { return false }
+  @pages[number].best = shot
   true
 }
 
@@ -205,11 +197,10 @@ pub fn Folio.delete(edit self, own: OwnDesign) {
 
 // A page that has been saved once comes back, however many there are and whatever it scores.
 fn Folio.restore(edit self, page: Page) {
-  if @find(page.own) is some(number) {
-    if page.best is some(shot) { _ = @pages[number].improve(shot) }
-  } else {
-    @pages.push(page)
-  }
+  number = @find(page.own) else return @pages.push(page)
+  shot = page.best else return
+  if @pages[number].best is some(best) and not shot.beats(best, page.own.design()) { return }
+  @pages[number].best = shot
 }
 
 pub fn Folio.take_in(edit self, other: Folio) {
@@ -237,10 +228,9 @@ pub fn read_whole(text: Str) -> Folio? {
   json.decode_strict<Folio>(text) catch _ { none }
 }
 
-// What can be read of a damaged text. A sound one gives no pages, and not none, since a slot that's
-// given none holds on to its old pages, which would bring back one that has been deleted.
+// What can be read of a damaged text, or none if it isn't damaged.
 pub fn salvage(text: Str) -> Folio? {
-  if read_whole(text) is not none { return Folio() }
+  if read_whole(text) is not none { return none }
 
   // Each design is a quoted link, and is found even if the rest of its page is ruined. A photograph
   // is taken only from a whole page, so that it can't be put with another design.
@@ -249,6 +239,6 @@ pub fn salvage(text: Str) -> Folio? {
     if link.read(quoted) is some(own) { folio.restore(Page { own }) }
   }
 
-  for page in album.pages_in<Page>(text, '{', '}') { folio.restore(page) }
+  for page in pages_in<Page>(text, '{', '}') { folio.restore(page) }
   folio
 }

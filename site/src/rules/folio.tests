@@ -124,7 +124,7 @@ test "after a touch-up, each design's photograph is beaten only on its own cells
 
 test "designs read back as they were saved" {
   text = json.encode(three_pages())
-  expect read_whole(text) == three_pages() and salvage(text) == Folio()
+  expect read_whole(text) == three_pages() and salvage(text) is none
   expect text.starts_with(`{"pages":[{"design":"circle.TGluZQ.`)
   expect read_whole(`{"worst":7}`) is none and read_whole(text.replace("best", "bust")) is none
 }

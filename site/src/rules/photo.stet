@@ -75,6 +75,20 @@ pub fn Tally.stars(self) -> Int {
   star_percents.count(percent => @score() >= @score_for(percent))
 }
 
+fn Shot.score(self, design: Design) -> Int { @photo.tally(design).score() }
+
+// A tie doesn't.
+pub fn Shot.beats(self, other: Shot, design: Design) -> Bool {
+  @score(design) > other.score(design)
+}
+
+// Whether a new photograph takes a page that holds `best`. To beat that isn't enough, since it can
+// score less than nothing if its design has changed since it was taken.
+pub fn Shot.earns_page(self, best: Shot?, design: Design) -> Bool {
+  if best is some(other) and not @beats(other, design) { return false }
+  @score(design) > 0
+}
+
 // The brief's rule, from the water on the stones to the score.
 pub proof fn scores_the_wet_cells(paving: Paving, design: Design) {
   spec cells = range_list(0, cell_count)

@@ -13,6 +13,5 @@ pub fn standing_of(shot: Shot, design: Design, best: Shot?) -> Standing {
     == (score > 0 and if best is some(other) { score > other.photo.tally(design).score() })
 
   if best == shot { return :kept }
-  to_beat = max(0, best?.photo.tally(design).score() else 0)
-  if shot.photo.tally(design).score() > to_beat { :missing } else { :passed_over }
+  if shot.earns_page(best, design) { :missing } else { :passed_over }
 }
