@@ -1,6 +1,6 @@
 // The keyboard's shortcuts.
 import widgets/shortcuts { Command }
-import ./controls { key_for }
+import ./controls { is_brush_key, key_for }
 import ./draft
 import ./game
 import ./sounds
@@ -20,11 +20,12 @@ var listener = shortcuts.Listener()
 fn shortcut_for(edit keys: shortcuts.Listener, event: KeyEvent) -> Shortcut? {
   // A key that steers the brush does nothing else, whatever letter the keyboard's layout gives it.
   claim result is none or key_for(event.code) is none
+  claim result is none or event.code is not "ShiftLeft" | "ShiftRight"
 
   // Nor is a key that's typed in a field ever a shortcut.
   claim result is none or not event.in_text_field
 
-  if event.repeat or event.in_text_field or key_for(event.code) is not none { return none }
+  if event.repeat or event.in_text_field or is_brush_key(event.code) { return none }
 
   // Shift may be held to go slowly, so it makes no difference here.
   keys.press(KeyEvent { ..event, shift: false }, all)

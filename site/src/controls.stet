@@ -9,18 +9,21 @@ pub table Key | direction: Vector {
   up          | at(0.0, -1.0)
   down        | at(0.0, 1.0)
   press       | at(0.0, 0.0)
-  slow        | at(0.0, 0.0)
 }
 
 // Keys go by their place on the keyboard, so that WASD is a cluster in any layout.
 pub table key_for(code: Str) -> Key? {
-  "ArrowLeft" or "KeyA"       => :left
-  "ArrowRight" or "KeyD"      => :right
-  "ArrowUp" or "KeyW"         => :up
-  "ArrowDown" or "KeyS"       => :down
-  "Space"                     => :press
-  "ShiftLeft" or "ShiftRight" => :slow
-  else                        => none
+  "ArrowLeft" or "KeyA"  => :left
+  "ArrowRight" or "KeyD" => :right
+  "ArrowUp" or "KeyW"    => :up
+  "ArrowDown" or "KeyS"  => :down
+  "Space"                => :press
+  else                   => none
+}
+
+// Shift is no Key, since every key's event says whether it's down. It still belongs to the brush.
+pub fn is_brush_key(code: Str) -> Bool {
+  key_for(code) is not none or code is "ShiftLeft" | "ShiftRight"
 }
 
 // In units a second.
@@ -39,6 +42,7 @@ pub type Controls {
   target: Vector,
   pointer: Int? = none,
   keys: List<Key> = [],
+  is_slow: Bool = false,
   glide: Vector = Vector {},
   has_lifted: Bool = false,
 }
@@ -49,7 +53,8 @@ fn Controls.is_down(self) -> Bool { @pointer is not none or @keys.has(:press) }
 
 // A mouse that's nudged while someone paints with the keys doesn't drag the brush away.
 pub fn Controls.point(edit self, pointer: Int, target: Vector) {
-  if @pointer == pointer or (@pointer is none and @keys.is_empty()) { @target = target }
+  is_using_keys = @is_slow or not @keys.is_empty()
+  if @pointer == pointer or (@pointer is none and not is_using_keys) { @target = target }
 }
 
 pub fn Controls.press(edit self, pointer: Int, target: Vector) {
@@ -73,6 +78,8 @@ pub fn Controls.release(edit self, key: Key) {
   if was_down and not @is_down() { @has_lifted = true }
 }
 
+pub fn Controls.set_slow(edit self, is_slow: Bool) { @is_slow = is_slow }
+
 pub fn Controls.let_go(edit self) {
   self = Controls { target: @target, has_lifted: @has_lifted or @is_down() }
 }
@@ -86,7 +93,7 @@ pub fn Controls.next_hand(edit self) -> Hand {
   @has_lifted = false
   var heading = Vector {}
   for key in @keys { heading += key.direction }
-  wanted = heading.limited_to(1.0) * key_speed(is_pressing, @keys.has(:slow))
+  wanted = heading.limited_to(1.0) * key_speed(is_pressing, @is_slow)
   @glide = @glide.toward(wanted, key_easing)
   @target = grid.nearest_inside(@target + @glide / F64(ticks_per_second))
   Hand { target: @target, is_pressing }

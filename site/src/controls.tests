@@ -1,6 +1,7 @@
 // Holds these keys for a second, and gives the hand once it has come to rest.
-fn after_holding(keys: [Key]) -> Vector {
+fn after_holding(keys: [Key], is_slow: Bool) -> Vector {
   var controls = Controls(at(100.0, 100.0))
+  controls.set_slow(is_slow)
   for key in keys { controls.hold(key) }
   for _ in 0..60 { _ = controls.next_hand() }
   for key in keys { controls.release(key) }
@@ -9,15 +10,15 @@ fn after_holding(keys: [Key]) -> Vector {
 }
 
 test "the keys move the hand at their speeds, and no faster on a diagonal" {
-  (keys, goal) = each<(List<Key>, Vector)>(
-    ([:right], at(640.0, 100.0)),
-    ([:down, :press], at(100.0, 340.0)),
-    ([:right, :right, :slow], at(220.0, 100.0)),
-    ([:right, :down, :press], at(269.7, 269.7)),
-    ([:left, :right], at(100.0, 100.0)),
-    ([:up], at(100.0, 0.0)),
+  (keys, is_slow, goal) = each<(List<Key>, Bool, Vector)>(
+    ([:right], false, at(640.0, 100.0)),
+    ([:down, :press], false, at(100.0, 340.0)),
+    ([:right, :right], true, at(220.0, 100.0)),
+    ([:right, :down, :press], false, at(269.7, 269.7)),
+    ([:left, :right], false, at(100.0, 100.0)),
+    ([:up], false, at(100.0, 0.0)),
   )
-  expect after_holding(keys).distance_to(goal) < 0.1
+  expect after_holding(keys, is_slow).distance_to(goal) < 0.1
 }
 
 test "a nudge of the mouse is ignored while a key is held" {

@@ -178,7 +178,7 @@ pub fn press(pointer: Int, target: Vector) {
 }
 
 pub fn hold(key: Key) {
-  if key != :slow { take_brush() }
+  take_brush()
   @controls.hold(key)
   move_chalk()
 }
@@ -197,6 +197,11 @@ pub fn point(pointer: Int, target: Vector) {
 
 pub fn release(key: Key) {
   @controls.release(key)
+  move_chalk()
+}
+
+pub fn set_slow(is_slow: Bool) {
+  @controls.set_slow(is_slow)
   move_chalk()
 }
 

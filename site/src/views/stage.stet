@@ -61,9 +61,7 @@ fn release_key(event: KeyEvent) {
 
 // Shift may have gone down in an earlier round or in a dialog, but every key says whether it's
 // down.
-fn follow_shift(event: KeyEvent) {
-  if event.shift { game.hold(:slow) } else { game.release(:slow) }
-}
+fn follow_shift(event: KeyEvent) { game.set_slow(event.shift) }
 
 fn ground_under(event: PointerEvent) -> Vector { at(event.x, event.y) * (grid.width / event.width) }
 
