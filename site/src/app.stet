@@ -7,6 +7,7 @@ import ./commands
 import ./draft
 import ./game
 import ./inbox
+import ./overlay
 import ./rules/folio { Folio }
 import ./rules/paving { Paving }
 import ./rules/reservoir { Reservoir }
@@ -115,7 +116,7 @@ view Page() {
     <header class="masthead"><h1>"Before the Courtyard Dries"</h1></header>
     <div class="stage"><Stage/><Prompt/></div>
     <Panel/>
-    match game.overlay {
+    match overlay.shown {
       some(:photograph(shot)) => <PrintDialog subject={game.subject} shot={shot}/>
       some(:album) => <AlbumDialog/>
       some(:help) => <HelpDialog/>
@@ -129,7 +130,7 @@ view Page() {
 // The keys steer only while the courtyard has the focus, so a click beside it mustn't take that
 // away. A press on the courtyard itself is stopped there, and gives it the focus as usual.
 fn keep_focus(event: PointerEvent) {
-  if game.overlay is not none { return }
+  if overlay.shown is not none { return }
   event.prevent_default()
 
   // The name's field may have the keys, and gives them back.

@@ -3,6 +3,7 @@ import widgets/shortcuts { Command }
 import ./controls { is_brush_key, key_for }
 import ./draft
 import ./game
+import ./overlay
 import ./sounds
 
 pub type Shortcut = photograph | start_over | album | sound | help
@@ -36,9 +37,9 @@ pub fn hear(event: KeyEvent) {
   match shortcut {
     :photograph => game.take_photo()
     :start_over => if not draft.is_open { start_over() }
-    :album => game.show(:album)
+    :album => overlay.show(:album)
     :sound => sounds.toggle()
-    :help => game.show(:help)
+    :help => overlay.show(:help)
   }
 }
 

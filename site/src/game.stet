@@ -1,7 +1,8 @@
 // The state of the game, and the things that a player can do to it.
-import ./controls { Controls, Key }
 import ./draft
 import ./inbox
+import ./input
+import ./overlay
 import ./rules/brush { Hand, ticks_per_second }
 import ./rules/folio { NoRoom }
 import ./rules/gardener { Gardener }
@@ -11,7 +12,7 @@ import ./rules/photo { Photo, Shot }
 import ./rules/reservoir { top_speed }
 import ./rules/round { Round }
 import ./rules/subject { Subject }
-import ./rules/vector { Vector, at }
+import ./rules/vector { at }
 import ./saved_album
 import ./saved_designs
 import ./sounds
@@ -24,14 +25,8 @@ const longest_frame_ms = 250.0
 // The gardener lets a finished design dry for this long, and then begins again.
 const admiring_ticks = 9 * ticks_per_second
 
-pub type Overlay = photograph(Shot) | album | help
-
 pub var subject = Subject.given(:circle)
 pub var round = Round(@subject.courtyard())
-
-// Time stands still while there's a dialog over the courtyard.
-pub var overlay: Overlay? = none
-var controls = Controls(@round.brush.head)
 
 // The gardener has the brush until the player takes it.
 var gardener: Gardener? = @subject.gardener()
@@ -68,8 +63,6 @@ live kept_cells = saved_designs.folio.cells_in(@subject.place())
 pub live needs_own_page =
   @is_photographed and @own_cells is some(cells) and not @kept_cells.has(cells)
 
-pub live hand = @controls.hand()
-
 pub fn go_to(subject: Subject) {
   draft.discard()
   @subject = subject
@@ -80,7 +73,7 @@ pub fn go_to(subject: Subject) {
 pub fn begin_chalking() {
   start_over()
   @has_bad_link = false
-  @controls = Controls(at(grid.width, grid.height) / 2.0)
+  input.start_at(at(grid.width, grid.height) / 2.0)
   draft.open()
 }
 
@@ -100,7 +93,7 @@ pub fn paint_draft() {
   own = OwnDesign.named(@subject.place(), draft.name, chalking) else return
   if draft.original is some(original) {
     // With no room, chalking goes on, and the panel says why.
-    kept = saved_designs.touch_up(original, own) catch NoRoom(_) { return turn_to_courtyard() }
+    kept = saved_designs.touch_up(original, own) catch NoRoom(_) { return overlay.turn_to_courtyard() }
     go_to(:own(kept))
   } else {
     go_to(:own(saved_designs.keep(own)))
@@ -109,28 +102,20 @@ pub fn paint_draft() {
 
 pub fn refuse_link() {
   @has_bad_link = true
-  turn_to_courtyard()
+  overlay.turn_to_courtyard()
 }
 
 pub fn start_over() {
-  turn_to_courtyard()
+  overlay.turn_to_courtyard()
   @round = Round(@subject.courtyard())
-  @controls = Controls(@round.brush.head)
+  input.start_at(@round.brush.head)
   @gardener = none
   sounds.wake()
 }
 
 pub fn ask_gardener() {
-  turn_to_courtyard()
+  overlay.turn_to_courtyard()
   restart_gardener()
-}
-
-// The courtyard and the shutter are both in view when nothing is scrolled. In an upright window
-// it's the page that scrolls, and otherwise the panel.
-fn turn_to_courtyard() {
-  keep_painting()
-  Window.scroll("html", 0, 0)
-  Window.scroll("panel", 0, 0)
 }
 
 fn restart_gardener() {
@@ -150,18 +135,7 @@ pub fn take_photo() {
     :own(own) => saved_designs.offer(own, shot)
   }
 
-  show(:photograph(shot))
-}
-
-pub fn show(overlay: Overlay) {
-  @overlay = overlay
-  let_go()
-}
-
-// The courtyard takes the focus back, or else Space would press the last button again.
-pub fn keep_painting() {
-  @overlay = none
-  Window.focus("courtyard")
+  overlay.show(:photograph(shot))
 }
 
 // A round that a link begins has had no press yet, and a browser allows no sound before one.
@@ -171,51 +145,11 @@ pub fn take_brush() {
   if @is_watching { start_over() } else { sounds.wake() }
 }
 
-pub fn press(pointer: Int, target: Vector) {
-  take_brush()
-  @controls.press(pointer, target)
-  move_chalk()
-}
-
-pub fn hold(key: Key) {
-  take_brush()
-  @controls.hold(key)
-  move_chalk()
-}
-
-// A phone allows sound when a finger lifts, and not when it lands.
-pub fn lift(pointer: Int) {
-  @controls.lift(pointer)
-  move_chalk()
-  sounds.wake()
-}
-
-pub fn point(pointer: Int, target: Vector) {
-  @controls.point(pointer, target)
-  move_chalk()
-}
-
-pub fn release(key: Key) {
-  @controls.release(key)
-  move_chalk()
-}
-
-pub fn set_slow(is_slow: Bool) {
-  @controls.set_slow(is_slow)
-  move_chalk()
-}
-
-pub fn let_go() {
-  @controls.let_go()
-  move_chalk()
-}
-
-fn move_chalk() { draft.follow(@hand) }
-
 // Rounding to the nearest tick keeps a screen that runs at the game's own rate to one in each
 // frame.
 pub fn advance(elapsed_ms: F64) {
-  if @overlay is not none { return }
+  // Time stands still while there's a dialog over the courtyard.
+  if overlay.shown is not none { return }
   @spare_ms += min(elapsed_ms, longest_frame_ms)
   while @spare_ms > tick_ms / 2.0 {
     @spare_ms -= tick_ms
@@ -238,8 +172,7 @@ fn tick() {
 
 // The keys move the chalk and the cloud goes on, while the brush stands in the bucket.
 fn tick_for_chalk() {
-  _ = @controls.next_hand()
-  move_chalk()
+  input.steer_chalk()
   @round.step(Hand { target: @round.courtyard.bucket })
 }
 
@@ -247,7 +180,7 @@ fn tick_for_player() {
   claim never uses sounds.speaker except [sounds.audible]
 
   was_dipping = @round.is_dipping()
-  @round.step(@controls.next_hand())
+  @round.step(input.next_hand())
   if @round.is_dipping() {
     if not was_dipping { sounds.plop() }
   } else if @round.brush.is_down {
@@ -261,12 +194,4 @@ task forget_deleted_page {
   run while draft.original is some(own) and not saved_designs.folio.has(own)
 
   draft.forget_original()
-}
-
-// A button that's let go in another window is never reported.
-task let_go_on_leaving {
-  loop {
-    await Window.wait_for(["blur"])
-    let_go()
-  }
 }

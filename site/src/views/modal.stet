@@ -1,9 +1,9 @@
 // A dialog over the courtyard.
 import widgets/dialog { Dialog }
-import ../game
+import ../overlay
 
 pub view Modal(children: view(), ...dialog) {
-  <Dialog ... on.close={game.keep_painting()} on.keydown={ignore_held_space(event)}>
+  <Dialog ... on.close={overlay.close()} on.keydown={ignore_held_space(event)}>
     children()
   </Dialog>
 }

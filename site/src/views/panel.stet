@@ -2,6 +2,7 @@
 import icons { Icon }
 import ../draft
 import ../game
+import ../overlay
 import ../sounds
 import ./chalking { ChalkingPanel }
 import ./gauges { Conditions, Score }
@@ -66,11 +67,11 @@ view ChalkButton() {
 
 view Tools() {
   <footer class="tools">
-    <button class="ghost" on.click={game.show(:album)}><Icon name={icons.images}/>"Album"</button>
+    <button class="ghost" on.click={overlay.show(:album)}><Icon name={icons.images}/>"Album"</button>
     <button class="ghost" aria-pressed={sounds.is_on} on.click={sounds.toggle()}>
       <Icon name={if sounds.is_on { icons.volume_2 } else { icons.volume_x }}/>"Sound"
     </button>
-    <button class="ghost" on.click={game.show(:help)}>
+    <button class="ghost" on.click={overlay.show(:help)}>
       <Icon name={icons.circle_help}/>"Help"
     </button>
   </footer>

@@ -5,6 +5,7 @@ import unicode
 import ../drawing/pen { pen_for }
 import ../drawing/print { draw_marking, draw_print, mounted }
 import ../game
+import ../overlay
 import ../rules/photo { Shot, Tally, star_percents }
 import ../rules/standing { Standing, standing_of }
 import ../rules/subject { Subject }
@@ -99,7 +100,7 @@ view Choices(subject: Subject, has_star: Bool, on.save) {
     <button class.primary={not leads_on} autofocus={not leads_on} on.click={game.start_over()}>
       "Try again"
     </button>
-    <button on.click={game.keep_painting()}>"Keep painting"</button>
+    <button on.click={overlay.close()}>"Keep painting"</button>
     <button class="ghost" on.click={on.save()}>
       <Icon name={icons.download}/>"Save the picture"
     </button>

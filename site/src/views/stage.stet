@@ -9,6 +9,7 @@ import ../drawing/pen { Pen, pen_for }
 import ../drawing/scene { Scene }
 import ../drawing/stick { draw_stick }
 import ../game
+import ../input
 import ../rules/brush { running_low }
 import ../rules/grid
 import ../rules/vector { Vector, at }
@@ -25,12 +26,12 @@ pub view Stage() {
     aria-label="The courtyard, with a design in chalk: {title}"
     on.pointerdown={if event.button == 0 { press(event) }}
     on.mousedown={event.stop_propagation()}
-    on.pointermove={game.point(event.id, ground_under(event))}
-    on.pointerup={game.lift(event.id)}
-    on.pointercancel={game.lift(event.id)}
+    on.pointermove={input.point(event.id, ground_under(event))}
+    on.pointerup={input.lift(event.id)}
+    on.pointercancel={input.lift(event.id)}
     on.keydown={hold_key(event)}
     on.keyup={release_key(event)}
-    on.blur={game.let_go()}
+    on.blur={input.let_go()}
     on.contextmenu.prevent={}
     on.mount={await animate(element)}
   ></canvas>
@@ -38,30 +39,29 @@ pub view Stage() {
 
 // A new round scrolls the page back, so a stroke that began with it wouldn't be where it was aimed.
 fn press(event: PointerEvent) {
-  if game.is_watching and window.scroll_y > 0.0 {
-    game.take_brush()
-  } else {
-    game.press(event.id, ground_under(event))
-  }
+  will_scroll = game.is_watching and window.scroll_y > 0.0
+  game.take_brush()
+  if not will_scroll { input.press(event.id, ground_under(event)) }
 }
 
 fn hold_key(event: KeyEvent) {
   if not (event.ctrl or event.meta or event.alt) and key_for(event.code) is some(key) {
     event.prevent_default()
-    game.hold(key)
+    game.take_brush()
+    input.hold(key)
   }
 
   follow_shift(event)
 }
 
 fn release_key(event: KeyEvent) {
-  if key_for(event.code) is some(key) { game.release(key) }
+  if key_for(event.code) is some(key) { input.release(key) }
   follow_shift(event)
 }
 
 // Shift may have gone down in an earlier round or in a dialog, but every key says whether it's
 // down.
-fn follow_shift(event: KeyEvent) { game.set_slow(event.shift) }
+fn follow_shift(event: KeyEvent) { input.set_slow(event.shift) }
 
 fn ground_under(event: PointerEvent) -> Vector { at(event.x, event.y) * (grid.width / event.width) }
 
@@ -88,7 +88,7 @@ fn animate(canvas: HTMLCanvasElement) {
 fn draw(pen: Pen, scene: Scene) {
   round = game.round
   scene.draw(pen, game.sight, round.seconds())
-  if draft.is_open { draw_stick(pen, game.hand.target) } else { draw_brush_and_bucket(pen) }
+  if draft.is_open { draw_stick(pen, input.hand.target) } else { draw_brush_and_bucket(pen) }
   if not Window.matches_media("(prefers-reduced-motion: reduce)") {
     draw_petals(pen, round.seconds())
   }
