@@ -4,6 +4,7 @@ import router
 import widgets/dialog
 import widgets/toasts
 import ./commands
+import ./designing
 import ./draft
 import ./game
 import ./inbox
@@ -50,7 +51,7 @@ claim never uses Storage.set except [
 // The designs are saved as one text, and a save that the player didn't ask for could meet another
 // tab's, or the copy that's put back after a crash. One of the two would then be lost.
 claim never uses saved_designs.save except [
-  game.paint_draft,
+  designing.paint_draft,
   game.take_photo,
   saved_designs.delete,
   saved_designs.keep_without_file,
@@ -63,12 +64,17 @@ claim before saved_designs.delete(_) { dialog.confirm returned true }
 claim never uses Folio.delete except [saved_designs.delete]
 
 // A design is kept only by "Paint it" or a link, so nothing else brings back a deleted one.
-claim never uses Folio.keep except [game.paint_draft, sharing.open_link, saved_designs.with_links]
+claim never uses Folio.keep except [
+  designing.paint_draft,
+  sharing.open_link,
+  saved_designs.with_links,
+]
+
 claim never uses inbox.add except [sharing.open_link]
 
 // A kept design's name and strokes are changed only by "Paint it".
-claim never uses Folio.touch_up except [game.paint_draft]
-claim never uses game.paint_draft except [chalking.PaintButton]
+claim never uses Folio.touch_up except [designing.paint_draft]
+claim never uses designing.paint_draft except [chalking.PaintButton]
 
 // No other shortcut wipes the painting.
 claim before commands.start_over() { commands.shortcut_for returned some(:start_over) }

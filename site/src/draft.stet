@@ -13,6 +13,7 @@ pub var name = ""
 // The kept design that's being touched up, whose page "Paint it" saves on.
 pub var original: OwnDesign? = none
 
+// It never replaces chalking, so that only `discard` has to be watched by the page's claims.
 pub fn open() {
   if @chalk is none { @chalk = Chalk() }
 }

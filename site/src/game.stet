@@ -1,18 +1,13 @@
-// The state of the game, and the things that a player can do to it.
+// The round that's being played, who has the brush, and the clock that runs it.
 import ./draft
-import ./inbox
 import ./input
 import ./overlay
 import ./rules/brush { Hand, ticks_per_second }
-import ./rules/folio { NoRoom }
 import ./rules/gardener { Gardener }
-import ./rules/grid
-import ./rules/own_design { OwnDesign }
 import ./rules/photo { Photo, Shot }
 import ./rules/reservoir { top_speed }
 import ./rules/round { Round }
 import ./rules/subject { Subject }
-import ./rules/vector { at }
 import ./saved_album
 import ./saved_designs
 import ./sounds
@@ -45,65 +40,22 @@ var spare_ms = 0.0
 pub live sight = Photo.of(@round.paving)
 pub live tally = @sight.tally(@round.courtyard.design)
 
-// The cells to show in chalk, unless the design is the courtyard's own.
-pub live own_cells: List<Bool>? = match (draft.chalking, @subject) {
-  (some(chalking), _) => chalking.covers(@subject.place().bucket)
-  (none, :own(own)) => own.design().covers
-  (none, :given(_)) => none
-}
-
 // Whether the design that's being painted has no page in the album.
 pub live is_unkept = @subject is :own(own) and not saved_designs.folio.has(own)
-
-// Whether "Paint it" would leave the page that's being touched up alone, for its photograph's sake.
-// The pages' cells are worked out apart, since that's too slow to do at each move of the chalk.
-live is_photographed = draft.original is some(own) and saved_designs.folio.best_of(own) is not none
-live kept_cells = saved_designs.folio.cells_in(@subject.place())
-
-pub live needs_own_page =
-  @is_photographed and @own_cells is some(cells) and not @kept_cells.has(cells)
 
 pub fn go_to(subject: Subject) {
   draft.discard()
   @subject = subject
-  @has_bad_link = false
+  forget_bad_link()
   start_over()
-}
-
-pub fn begin_chalking() {
-  start_over()
-  @has_bad_link = false
-  input.start_at(at(grid.width, grid.height) / 2.0)
-  draft.open()
-}
-
-// It's chosen first, so that the chalking is in its courtyard and "Cancel" goes back to it.
-pub fn touch_up(own: OwnDesign) {
-  claim never uses Storage.set
-
-  go_to(:own(own))
-  draft.open_from(own)
-  begin_chalking()
-}
-
-pub fn paint_draft() {
-  // In a tab that has just woken, a link that's still being read may have taken the last page.
-  await until not inbox.is_reading
-  chalking = draft.chalking else return
-  own = OwnDesign.named(@subject.place(), draft.name, chalking) else return
-  if draft.original is some(original) {
-    // With no room, chalking goes on, and the panel says why.
-    kept = saved_designs.touch_up(original, own) catch NoRoom(_) { return overlay.turn_to_courtyard() }
-    go_to(:own(kept))
-  } else {
-    go_to(:own(saved_designs.keep(own)))
-  }
 }
 
 pub fn refuse_link() {
   @has_bad_link = true
   overlay.turn_to_courtyard()
 }
+
+pub fn forget_bad_link() { @has_bad_link = false }
 
 pub fn start_over() {
   overlay.turn_to_courtyard()
@@ -187,11 +139,4 @@ fn tick_for_player() {
     @has_painted = true
     sounds.sweep(F64(@round.brush.speed()) / F64(top_speed), @round.fullness())
   }
-}
-
-// A page is found by its cells, so once it has gone, a later page could be mistaken for it.
-task forget_deleted_page {
-  run while draft.original is some(own) and not saved_designs.folio.has(own)
-
-  draft.forget_original()
 }

@@ -68,10 +68,6 @@ pub fn Folio.as_kept(self, own: OwnDesign) -> OwnDesign? {
   @pages[try @find(own)].own
 }
 
-pub fn Folio.cells_in(self, place: Place) -> List<List<Bool>> {
-  @pages.filter(page => page.own.place == place).map(page => page.own.design().covers)
-}
-
 // Returns the design to paint, which is the earlier one if the same design is here already.
 pub fn Folio.keep(edit self, own: OwnDesign) -> OwnDesign {
   spec is_new = every page in old @pages { not page.own.is_same_as(own) }
@@ -107,6 +103,22 @@ pub fn Folio.admit(edit self, linked: [OwnDesign]) {
   for own in linked { _ = @keep(own) }
 }
 
+// What a touch-up of a photographed design depends on: the cells of each page in its courtyard.
+// Chalking's prompt and `touch_up` both go by this.
+pub type Outlook { kept_cells: List<List<Bool>> }
+
+// The photograph is of its page's cells, so cells that no page has can't take their place.
+pub fn Outlook.needs_own_page(self, cells: List<Bool>) -> Bool { not @kept_cells.has(cells) }
+
+// Returns none if the design has no page or no photograph, and so no touch-up needs another page.
+pub fn Folio.outlook(self, original: OwnDesign) -> Outlook? { @outlook_from(try @find(original)) }
+
+fn Folio.outlook_from(self, number: Int) -> Outlook? {
+  if @pages[number].best is none { return none }
+  neighbors = @pages.filter(page => page.own.place == @pages[number].own.place)
+  Outlook { kept_cells: neighbors.map(page => page.own.design().covers) }
+}
+
 // Puts `own` on the page of `original`, unless that has gone, another page has this design, or the
 // page's photograph is of other cells. Returns the design to paint, as `keep` does.
 pub fn Folio.touch_up(edit self, original: OwnDesign, own: OwnDesign) -> OwnDesign {
@@ -118,6 +130,9 @@ pub fn Folio.touch_up(edit self, original: OwnDesign, own: OwnDesign) -> OwnDesi
 
   spec needs_own_page =
     is_new and old @find(original) is some(number) and old @pages[number].best is not none
+
+  claim needs_own_page
+    == (old @outlook(original) is some(outlook) and outlook.needs_own_page(own.design().covers))
 
   claim fails == (needs_own_page and old @pages.size >= 12)
   claim if succeeds {
@@ -151,16 +166,18 @@ pub fn Folio.touch_up(edit self, original: OwnDesign, own: OwnDesign) -> OwnDesi
     }
   }
 
-  if @find(original) is some(number) and (own.is_same_as(original) or not @has(own)) {
-    if own.is_same_as(original) or @pages[number].best is none {
-      @pages[number].own = own
-      return own
+  number = @find(original) else return @keep(own)
+  if not own.is_same_as(original) {
+    if @outlook_from(number) is some(outlook) and outlook.needs_own_page(own.design().covers) {
+      if @is_full() { fail NoRoom {} }
+      return @keep(own)
     }
 
-    if @is_full() { fail NoRoom {} }
+    if @as_kept(own) is some(anothers) { return anothers }
   }
 
-  @keep(own)
+  @pages[number].own = own
+  own
 }
 
 // Keeps a new photograph if `own` has a page and it earns that, and says whether it did.

@@ -1,12 +1,13 @@
 // What the panel has while the player is chalking.
 import icons { Icon }
+import ../designing
 import ../draft
 import ../game
 import ../rules/chalking { Chalking, most_strokes, most_units }
 import ../rules/own_design { fewest_cells }
 
 pub view ChalkingPanel(chalking: Chalking) {
-  live cells = game.own_cells?.count(is_covered => is_covered) else 0
+  live cells = designing.own_cells?.count(is_covered => is_covered) else 0
 
   <hgroup class="place">
     <h2>
@@ -64,7 +65,7 @@ view PaintButton(can_paint: Bool) {
     class="primary whole-row"
     aria-describedby="shortfall"
     disabled={not can_paint}
-    on.click={await game.paint_draft()}
+    on.click={await designing.paint_draft()}
   >
     <Icon name={icons.brush}/>"Paint it"
   </button>

@@ -1,6 +1,7 @@
 // The album's pages for the player's own designs.
 import icons { Icon }
 import widgets/dialog
+import ../designing
 import ../game
 import ../rules/folio { Page, most_designs }
 import ../rules/own_design { OwnDesign }
@@ -76,7 +77,7 @@ view PaintOwnButton(own: OwnDesign) {
 }
 
 view TouchUpButton(own: OwnDesign) {
-  <button class="small" aria-label="Touch up {own.name}" on.click={game.touch_up(own)}>
+  <button class="small" aria-label="Touch up {own.name}" on.click={designing.touch_up(own)}>
     <Icon name={icons.pencil}/>"Touch up"
   </button>
 }

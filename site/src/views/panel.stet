@@ -1,5 +1,6 @@
 // The panel beside the courtyard.
 import icons { Icon }
+import ../designing
 import ../draft
 import ../game
 import ../overlay
@@ -60,14 +61,16 @@ view Actions() {
 }
 
 view ChalkButton() {
-  <button class="chalk-your-own" disabled={draft.is_open} on.click={game.begin_chalking()}>
+  <button class="chalk-your-own" disabled={draft.is_open} on.click={designing.begin_chalking()}>
     <Icon name={icons.pencil}/>"Chalk your own"
   </button>
 }
 
 view Tools() {
   <footer class="tools">
-    <button class="ghost" on.click={overlay.show(:album)}><Icon name={icons.images}/>"Album"</button>
+    <button class="ghost" on.click={overlay.show(:album)}>
+      <Icon name={icons.images}/>"Album"
+    </button>
     <button class="ghost" aria-pressed={sounds.is_on} on.click={sounds.toggle()}>
       <Icon name={if sounds.is_on { icons.volume_2 } else { icons.volume_x }}/>"Sound"
     </button>

@@ -1,5 +1,6 @@
 // A few words over the courtyard, for someone who isn't painting yet, or is chalking.
 import icons { Icon }
+import ../designing
 import ../draft
 import ../game
 import ../saved_designs
@@ -8,7 +9,7 @@ pub view Prompt() {
   if draft.chalking is some(chalking) {
     if chalking.strokes.is_empty() {
       <div class="prompt"><span>"Drag to chalk a line, or tap for a dot."</span></div>
-    } else if game.needs_own_page {
+    } else if designing.needs_own_page {
       <OwnPagePrompt/>
     }
   } else if game.is_watching and game.subject == :given(:circle) {

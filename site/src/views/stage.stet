@@ -1,6 +1,7 @@
 // The canvas on which the courtyard is shown and painted.
 import browser
 import ../controls { key_for }
+import ../designing
 import ../draft
 import ../drawing/broom { draw_brush }
 import ../drawing/bucket
@@ -70,8 +71,8 @@ fn animate(canvas: HTMLCanvasElement) {
   loop {
     scale = scale_for(canvas)
     pen = pen_for(canvas, scale)
-    var scene = Scene(game.round.courtyard, scale, has_chalk: game.own_cells is none)
-    scene.chalk_cells(game.own_cells)
+    var scene = Scene(game.round.courtyard, scale, has_chalk: designing.own_cells is none)
+    scene.chalk_cells(designing.own_cells)
     draw(pen, scene)
     var last_frame = await Window.next_frame()
     while scale_for(canvas) == scale {
@@ -79,7 +80,7 @@ fn animate(canvas: HTMLCanvasElement) {
       now = await Window.next_frame()
       game.advance(now - last_frame)
       last_frame = now
-      if draft.is_open { scene.chalk_cells(game.own_cells) }
+      if draft.is_open { scene.chalk_cells(designing.own_cells) }
       if game.round.ticks != ticks { draw(pen, scene) }
     }
   }
