@@ -1,26 +1,20 @@
 // The chalk of a player's design, which is drawn cell by cell, so that it shows just what's scored.
-import browser
 import ../rules/grid { cell_count, columns, rows }
-import ./pen { Pen, new_layer }
-
-const pixels_per_cell = 4
-const width = columns * pixels_per_cell
-const height = rows * pixels_per_cell
+import ./pen { Pen }
+import ./pixels { PixelLayer, pixels_per_cell, width }
 
 // The outline is this many pixels wide, and lies inside the design.
 const outline = 3
 
 pub fn chalk_layer(covers: [Bool]) -> Pen {
-  layer = new_layer(F64(pixels_per_cell) / grid.cell_size)
-  image = layer.create_image_data(width, height)
-  image.data.update((edit pixels) => {
+  chalk = PixelLayer()
+  chalk.update((edit pixels) => {
     for cell in 0..cell_count {
       if covers[cell] { chalk_cell(edit pixels, covers, cell) }
     }
   })
 
-  layer.put_image_data(image, 0, 0)
-  layer
+  chalk.layer
 }
 
 fn chalk_cell(edit pixels: [u8], covers: [Bool], cell: Int) {

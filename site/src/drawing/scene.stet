@@ -6,9 +6,10 @@ import ./bucket
 import ./cells
 import ./garden
 import ./pen { Pen, new_layer, show_layer }
+import ./pixels { PixelLayer }
 import ./shade
 import ./stones
-import ./water { WaterLayer }
+import ./water { draw_water }
 
 // The layers are drawn once for a courtyard, except for the water's, and chalk that's being drawn.
 pub type Scene {
@@ -18,7 +19,7 @@ pub type Scene {
   plants: Pen,
   own_cells: List<Bool>? = none,
   own_chalk: Pen? = none,
-  water: WaterLayer,
+  water: PixelLayer,
 }
 
 pub fn Scene.new(courtyard: Courtyard, scale: F64, has_chalk: Bool) -> Scene {
@@ -32,7 +33,7 @@ pub fn Scene.new(courtyard: Courtyard, scale: F64, has_chalk: Bool) -> Scene {
     ground,
     shadows: shade.shadow_layer(courtyard.light),
     plants,
-    water: WaterLayer(),
+    water: PixelLayer(),
   }
 }
 
@@ -51,6 +52,6 @@ pub fn Scene.draw(self, pen: Pen, sight: Photo, seconds: F64) {
   bucket.draw_bucket(pen, @courtyard.bucket)
   show_layer(pen, @plants)
   if @own_chalk is some(chalk) { show_layer(pen, chalk) }
-  @water.draw(pen, sight)
+  draw_water(pen, @water, sight)
   if @courtyard.light.has_cloud { shade.draw_cloud(pen, seconds) }
 }

@@ -1,28 +1,17 @@
 // Wet stone. Each cell is drawn as sixteen pixels, which blend into the cells around it and follow
 // the grain of the stone, so that a mark has the ragged edge of real water.
-import browser
 import random
 import ../rules/grid { columns, rows }
 import ../rules/photo { Photo }
-import ./pen { Pen, new_layer, show_layer }
+import ./pen { Pen, show_layer }
+import ./pixels { PixelLayer, height, pixels_per_cell, width }
 
-const pixels_per_cell = 4
-const width = columns * pixels_per_cell
-const height = rows * pixels_per_cell
 const grain_size = 64
 const grain = stone_grain()
 
-pub type WaterLayer { layer: Pen, image: ImageData }
-
-pub fn WaterLayer.new() -> WaterLayer {
-  layer = new_layer(F64(pixels_per_cell) / grid.cell_size)
-  WaterLayer { layer, image: layer.create_image_data(width, height) }
-}
-
-pub fn WaterLayer.draw(self, pen: Pen, view: Photo) {
-  @image.data.update((edit pixels) => shade_pixels(edit pixels, view.darkness))
-  @layer.put_image_data(@image, 0, 0)
-  show_layer(pen, @layer)
+pub fn draw_water(pen: Pen, water: PixelLayer, view: Photo) {
+  water.update((edit pixels) => shade_pixels(edit pixels, view.darkness))
+  show_layer(pen, water.layer)
 }
 
 // A cell at the courtyard's edge stands in for its missing neighbor, so its water reaches the edge.

@@ -1,17 +1,14 @@
 // The strokes that a player has chalked, the chalk that they've used, and the cells that they
 // cover.
 import ./courtyard { bucket_radius }
-import ./design { Design, Stroke }
-import ./grid { Cell, cell_count, columns, rows }
-import ./spot { Spot, unit, units_per_cell }
+import ./design { Design, Stroke, reach }
+import ./grid { Cell, cell_count, columns, rows, units_per_cell }
+import ./spot { Spot, unit }
 import ./vector { Vector }
 
 pub const most_strokes = 40
 pub const most_units = 5000
 pub const supply = most_units * unit
-
-// A design is the cells within this many units of a stroke.
-const reach = 23
 
 // The prompts stand over these.
 const top_rows = 10

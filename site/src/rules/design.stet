@@ -2,7 +2,9 @@
 import ./grid { cell_count, cell_size, columns, rows }
 import ./vector { Vector, at }
 
-pub const half_width = 23.0
+// A design is the cells within this many units of a stroke.
+pub const reach = 23
+pub const half_width = F64(reach)
 
 // The line along the middle of a stroke, as points that are close together.
 pub data Stroke { points: List<Vector> } where points.size >= 2

@@ -7,9 +7,14 @@ pub const rows = 180
 pub const cell_count = columns * rows
 
 // Lengths are in the units that the courtyard is drawn in.
-pub const cell_size = 4.0
-pub const width = F64(columns) * cell_size
-pub const height = F64(rows) * cell_size
+pub const units_per_cell = 4
+pub const units_across = columns * units_per_cell
+pub const units_down = rows * units_per_cell
+
+// The same lengths, for sums that have fractions.
+pub const cell_size = F64(units_per_cell)
+pub const width = F64(units_across)
+pub const height = F64(units_down)
 
 pub type Cell = Int where 0 <= it < cell_count
 

@@ -1,28 +1,25 @@
 // A place in the courtyard, in whole units. Chalk is measured in whole numbers, so that a design
 // comes out the same in every browser.
-import ./grid { Cell, columns, rows }
+import ./grid { Cell, columns, units_across, units_down, units_per_cell }
 import ./vector { Vector, at }
-
-pub const units_per_cell = 4
-pub const width = columns * units_per_cell
-pub const height = rows * units_per_cell
 
 // Lengths are in thousandths of a unit.
 pub const unit = 1000
 
-pub type Across = Int where 0 <= it < width
-pub type Down = Int where 0 <= it < height
+pub type Across = Int where 0 <= it < units_across
+pub type Down = Int where 0 <= it < units_down
 pub data Spot { x: Across, y: Down }
 
 pub fn Spot.nearest(point: Vector) -> Spot {
   Spot {
-    x: point.x.round().to_int_clamped(0, width - 1),
-    y: point.y.round().to_int_clamped(0, height - 1),
+    x: point.x.round().to_int_clamped(0, units_across - 1),
+    y: point.y.round().to_int_clamped(0, units_down - 1),
   }
 }
 
 pub fn Spot.in_middle_of(cell: Cell) -> Spot {
-  Spot { x: cell % columns * units_per_cell + 2, y: cell / columns * units_per_cell + 2 }
+  half = units_per_cell / 2
+  Spot { x: cell % columns * units_per_cell + half, y: cell / columns * units_per_cell + half }
 }
 
 pub fn Spot.point(self) -> Vector { at(F64(@x), F64(@y)) }

@@ -130,3 +130,9 @@ test "with no room to save it, a design can still be painted, and the others sta
   tab.reload()
   expect pages_in(tab) == ["Old", "7"]
 }
+
+test "a design's sketch has room for a stroke along any edge of the ground" {
+  tab = open_design(line_at(360))
+  tab.click("Album")
+  expect tab.attribute(css(".my-designs .sketch"), "viewBox") == "-23 -23 1006 766"
+}

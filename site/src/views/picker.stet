@@ -1,7 +1,8 @@
 // A button for each courtyard, with a sketch of its design.
 import ../draft
 import ../game
-import ../rules/design { Stroke, half_width }
+import ../rules/design { Stroke, half_width, reach }
+import ../rules/grid { units_across, units_down }
 import ../rules/places { Place }
 import ../rules/subject { Subject }
 import ../saved_album
@@ -23,8 +24,11 @@ pub view Picker() {
   </nav>
 }
 
+// A player's stroke may run along the ground's edge, and reach past it.
+const whole_ground = "{-reach} {-reach} {units_across + 2 * reach} {units_down + 2 * reach}"
+
 pub view Sketch(subject: Subject) {
-  frame = if subject is :own(_) { "-23 -23 1006 766" } else { "100 20 760 680" }
+  frame = if subject is :own(_) { whole_ground } else { "100 20 760 680" }
 
   <svg class="sketch" viewBox={frame} aria-hidden="true" stroke-width={half_width * 2.0}>
     for number, stroke in subject.strokes() key number { <polyline points={points_of(stroke)}/> }
