@@ -1,7 +1,10 @@
 import test_tabs { css, wait }
-import ./player { dab, move_to, open_game, put_brush_aside, looks_wet, figures_in }
+import ./player {
+  canvas, dab, figures_in, looks_wet, move_to, open_game, paint_circle, put_brush_aside,
+}
 import ./rules/places { Place }
-import ./shots { shot_with, store_album }
+import ./rules/shots { shot_with }
+import ./stored { store_album }
 
 with test_tabs
 
@@ -95,7 +98,7 @@ test "the courtyard and the shutter are both in view, in a window of any shape" 
   (width, height) = each((360, 640), (844, 390), (820, 1100), (1366, 650), (1920, 1080))
   tab.resize(width, height)
   expect not tab.overflows_horizontally(css("html"))
-  for target in [player.canvas(), "Take the photograph"] {
+  for target in [canvas(), "Take the photograph"] {
     box = tab.bounding_box(target)
     expect box.y >= 0.0 and box.y + box.height <= F64(height)
   }
@@ -118,7 +121,7 @@ fn level_of(tab: test_tabs.BrowserTab, gauge: Str) -> F64 {
 test "the bars and the stars agree with the figures" {
   set_time_limit(120s)
   tab = open_game()
-  player.paint_circle(tab, degrees: 180)
+  paint_circle(tab, degrees: 180)
   score = figures_in(tab, ".total")[0]
   expect 1110 <= score < 1850 and tab.count(css(".score .earned")) == 1
   expect level_of(tab, ".score").is_near(F64(score) / 3699.0, 0.005)

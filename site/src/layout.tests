@@ -1,14 +1,14 @@
 // What has to be in view, in any window from 320 by 480 or 568 by 320 up.
 import random
 import test_tabs { BoundingBox, BrowserTab, css, role, wait }
-import ./player { canvas, open_game }
+import ./player { address_of, canvas, chalk, dab, move_to, open_design, open_game, paint_line }
 import ./rules/courtyard { bucket_radius }
-import ./rules/drags { line_at }
-import ./rules/folio { Page }
+import ./rules/drags { line_at, numbered }
 import ./rules/grid
 import ./rules/places { Place }
+import ./rules/shots { blank_pages, page_scoring }
 import ./rules/vector { Vector, at }
-import ./shots { page_scoring, store_designs }
+import ./stored { store_designs }
 
 with test_tabs
 
@@ -90,7 +90,7 @@ fn begin_round(tab: BrowserTab, route: Route) {
     :take_the_brush => tab.click("Take the brush")
     :steering_key => tab.press("left")
     :press => {
-      player.move_to(tab, 900.0, 700.0)
+      move_to(tab, 900.0, 700.0)
       tab.pointer_down()
       tab.pointer_up()
     }
@@ -155,7 +155,7 @@ test "on a phone, the first hint leaves the cat's ears in view, and goes without
     expect not hint.overlaps(box_around(courtyard, ear, chalk_reach))
   }
 
-  player.dab(tab, 335.0, 65.0)
+  dab(tab, 335.0, 65.0)
   expect tab.count(css(".prompt")) == 0 and tab.bounding_box(canvas()) == courtyard
 }
 
@@ -188,7 +188,7 @@ test "no prompt covers a design or a bucket, or moves the courtyard, in a window
 
   tab.click("Take the brush")
   courtyard = tab.bounding_box(canvas())
-  player.dab(tab, 500.0, 360.0)
+  dab(tab, 500.0, 360.0)
   expect tab.count(css(".prompt")) == 0 and tab.bounding_box(canvas()) == courtyard
 }
 
@@ -278,13 +278,13 @@ test "My designs brings the newest page into view, and Touch up the courtyard an
 test "the words about a page of its own are in view, cover no chalk, and move nothing" {
   set_time_limit(180s)
   tab = open_game()
-  others = List.filled_by(each(0, 11), n => Page { own: line_at(100 + 8 * n, name: "No {n}") })
+  others = blank_pages(numbered(each(0, 11)))
   store_designs(tab, others + [page_scoring(line_at(360), 1200)])
   for button in ["Album", "Touch up Line"] { tab.click(button) }
   for (width, height) in windows {
     tab.resize(width, height)
     (courtyard, undo) = (tab.bounding_box(canvas()), tab.bounding_box("Undo"))
-    player.chalk(tab, [(500, 200)])
+    chalk(tab, [(500, 200)])
     notice = tab.bounding_box(css(".notice"))
     expect is_within(notice, window_of(width, height))
     expect notice.y + notice.height <= courtyard.y + 40.0 * courtyard.width / grid.width
@@ -319,7 +319,7 @@ test "on a small phone, a photograph opens with its whole picture and its score 
   tab = open_game()
   stars = each(0, 3)
   if stars == 3 { tab.visit("/#circle.TGluZQ.wlFo21Fo.2e131dbe") }
-  player.paint_line(tab, 360.0)
+  paint_line(tab, 360.0)
   expect tab.count(css(".score .earned")) == stars
   phones = [(320, 480), (360, 512), (375, 520), (320, 521), (375, 553), (568, 320), (844, 390)]
   for (width, height) in phones { expect_photograph_in_view(tab, width, height) }
@@ -341,11 +341,11 @@ test "whatever its dialog says, a photograph opens in view in a window of any sh
   set_time_limit(180s)
   tab = open_game()
   if each<Text?>(none, "W".repeat(24), "﷽".repeat(24)) is some(name) {
-    store_designs(tab, List.filled_by(12, n => Page { own: line_at(100 + 8 * n, name: "No {n}") }))
-    tab.visit(player.address_of(line_at(360, name: name)))
+    store_designs(tab, blank_pages(numbered(12)))
+    tab.visit(address_of(line_at(360, name: name)))
   }
 
-  player.paint_line(tab, 360.0)
+  paint_line(tab, 360.0)
   for (width, height) in each(windows.list(), drawn_windows(20)) {
     expect_photograph_in_view(tab, width, height)
   }
@@ -353,9 +353,9 @@ test "whatever its dialog says, a photograph opens in view in a window of any sh
 
 test "on a small phone, the message about a failed save covers nothing that has to be in view" {
   set_time_limit(120s)
-  tab = player.open_design(line_at(360, name: "W".repeat(24)))
+  tab = open_design(line_at(360, name: "W".repeat(24)))
   tab.set_storage_full(true)
-  player.paint_line(tab, 360.0)
+  paint_line(tab, 360.0)
   for (width, height) in [(320, 480), (375, 553), (568, 320)] {
     expect_photograph_in_view(tab, width, height)
     tab.press("p")

@@ -126,8 +126,6 @@ pub fn pages_in(tab: BrowserTab) -> List<Text> {
   pages
 }
 
-pub fn saved_in(tab: BrowserTab) -> Text? { tab.stored(:unsent, "courtyard-designs") }
-
 pub fn delete(tab: BrowserTab, name: Str, answer: Str = "Delete") {
   tab.click("Album")
   tab.click("Delete {name}")

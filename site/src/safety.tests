@@ -1,9 +1,12 @@
 // What a player does in passing costs them neither their album, their painting nor their chalking.
 import test_tabs { BrowserTab, css, wait }
-import ./player { dab, figures_in, open_game }
+import ./player {
+  canvas, cells_chalked, chalk, dab, figures_in, open_chalking, open_game, pixels_per_unit,
+}
 import ./rules/drags { line_at }
 import ./rules/places { Place }
-import ./shots { designs_text, page_scoring, shot_with, store_album, store_designs }
+import ./rules/shots { page_scoring, shot_with }
+import ./stored { album_key, designs_text, saved_in, store_album, store_designs }
 
 with test_tabs
 
@@ -46,7 +49,7 @@ fn run(tab: BrowserTab, errand: Errand) {
       }
     }
     :pointer => {
-      tab.right_click(player.canvas())
+      tab.right_click(canvas())
       tab.click(css("h1"))
       tab.scroll_by(css(".score"), 0.0, 500.0)
     }
@@ -87,7 +90,7 @@ test "only a better photograph changes the saved album" {
     expect (errand, saved_albums(tab) == saved) == (errand, true)
   }
 
-  expect tab.stored(:unsent, "courtyard-designs") == designs_text(designs)
+  expect saved_in(tab) == designs_text(designs)
 
   for button in ["Start over", "Cat", "Show me", "Take the brush"] { tab.click(button) }
   tab.run_random_steps(20)
@@ -96,7 +99,7 @@ test "only a better photograph changes the saved album" {
 }
 
 fn saved_albums(tab: BrowserTab) -> List<Text?> {
-  [tab.stored(:unsent, "courtyard-album"), tab.stored(:local, "courtyard-album")]
+  [tab.stored(:unsent, album_key), tab.stored(:local, album_key)]
 }
 
 test "neither the sound's shortcut nor turning the screen wipes a dab" {
@@ -130,31 +133,31 @@ test "on a phone, chalking outlasts R, M, P, Help and a turn of the screen" {
   (width, height) = each((320, 480), (568, 320), (844, 390))
   tab.resize(width, height)
   tab.click("Chalk your own")
-  scale = player.pixels_per_unit(tab)
-  tab.finger_down(player.canvas(), 300.0 * scale, 360.0 * scale)
-  tab.finger_move(player.canvas(), 700.0 * scale, 360.0 * scale)
+  scale = pixels_per_unit(tab)
+  tab.finger_down(canvas(), 300.0 * scale, 360.0 * scale)
+  tab.finger_move(canvas(), 700.0 * scale, 360.0 * scale)
   tab.finger_up()
-  cells = player.cells_chalked(tab)
+  cells = cells_chalked(tab)
   for key in ["r", "m", "p"] { tab.press(key) }
   for button in ["Help", "Close"] { tab.click(button) }
   tab.resize(height, width)
   wait(400ms)
-  expect (cells - 1312).abs() < 40 and player.cells_chalked(tab) == cells
+  expect (cells - 1312).abs() < 40 and cells_chalked(tab) == cells
 }
 
 test "chalking and its name outlast every errand, and a link that can't be read" {
   set_time_limit(180s)
-  tab = player.open_chalking()
+  tab = open_chalking()
   store_album(tab, [(:fish, shot_with(:fish, 4000, 0))])
   tab.type("Name", "Pram")
 
   // One errand presses Space, so the chalk is left where a dot would add no cells.
-  player.chalk(tab, [(300, 360), (700, 360), (500, 360)])
+  chalk(tab, [(300, 360), (700, 360), (500, 360)])
   for errand in Errand.all {
     if errand != :photograph { run(tab, errand) }
   }
 
   tab.visit("/#circle")
   expect tab.is_visible("That link couldn't be read.")
-  expect player.cells_chalked(tab) == 1312 and tab.value("Name") == "Pram"
+  expect cells_chalked(tab) == 1312 and tab.value("Name") == "Pram"
 }

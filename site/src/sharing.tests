@@ -1,12 +1,12 @@
 import random
 import test_tabs { BrowserTab, css, open_tab, wait }
 import ./player {
-  address_of, copied_part, dab, figures_in, looks_wet, open_design, open_game, paint_line,
-  redness_at, title_of,
+  address_of, canvas, cells_chalked, chalk, copied_part, dab, delete, download_by, figures_in,
+  looks_wet, open_chalking, open_design, open_game, pages_in, paint_line, redness_at, title_of,
 }
-import ./rules/drags { designed, line_at }
+import ./rules/drags { designed, line_at, numbered }
 import ./rules/folio { Page }
-import ./shots { store_designs }
+import ./stored { designs_key, designs_text, open_with, saved_in, store_designs }
 
 with test_tabs
 
@@ -22,13 +22,13 @@ test "a link begins a round of its design, which is scored, titled and saved as 
   tab.click("Take the photograph")
   expect tab.name_of(css("dialog .stars")) == "3 of 3 stars"
   expect tab.texts(css("figcaption")) == ["Pram 永 <b>"]
-  expect player.download_by(tab, "Save the picture").name == "courtyard-pram-永-b.png"
+  expect download_by(tab, "Save the picture").name == "courtyard-pram-永-b.png"
 }
 
 test "a link works if a program has escaped its ~, and leaves the keys with the brush" {
   address = address_of(designed("Two", [[(300, 360), (700, 360)], [(500, 200)]]))
   tab = open_tab(address.replace("~", "%7E"))
-  expect figures_in(tab, ".total") == [0, 1424] and tab.is_focused(player.canvas())
+  expect figures_in(tab, ".total") == [0, 1424] and tab.is_focused(canvas())
 }
 
 test "a link works in a tab that has the game open, and again" {
@@ -44,24 +44,23 @@ test "a link works in a tab that has the game open, and again" {
 // The designs' text is put back after each link, as a crash's copy or another tab's save would do.
 test "a link's design that had room stays until it's deleted, whatever its save met with" {
   set_time_limit(180s)
-  designs = List.filled_by(14, n => line_at(100 + 8 * n, name: "No {n}"))
+  designs = numbered(14)
   var dice = random.new(each(1..=4)), kept = designs[..9].list()
-  tab = open_game()
-  store_designs(tab, kept.map(own => Page { own }))
+  tab = open_with(kept)
   for _ in 0..12 {
     own = designs[8 + dice.below(6)]
     if kept.has(own) and dice.below(2) == 0 {
-      player.delete(tab, own.name)
+      delete(tab, own.name)
       kept.retain(other => other != own)
     } else {
-      before = player.saved_in(tab)
+      before = saved_in(tab)
       if dice.below(2) == 0 { tab.visit(address_of(own)) } else { open_design(own).close() }
-      tab.store(:unsent, "courtyard-designs", before)
+      tab.store(:unsent, designs_key, before)
       if not kept.has(own) and kept.size < 12 { kept.push(own) }
     }
 
     if dice.below(4) == 0 { tab.reload() }
-    expect player.pages_in(tab) == kept.reversed().map(other => other.name)
+    expect pages_in(tab) == kept.reversed().map(other => other.name)
   }
 }
 
@@ -69,36 +68,31 @@ test "a link's design that's deleted stays deleted, even if the tab is reloaded 
   tab = open_design(line_at(360))
   other = open_design(line_at(360, name: "Again"))
   expect title_of(other) == "Line"
-  player.delete(tab, "Line")
+  delete(tab, "Line")
   for _ in 0..2 {
-    expect player.pages_in(tab) == [] and player.pages_in(other) == []
+    expect pages_in(tab) == [] and pages_in(other) == []
     tab.reload()
   }
 
   other.visit(address_of(line_at(360, name: "Again")))
-  expect player.pages_in(tab) == ["Again"]
+  expect pages_in(tab) == ["Again"]
 }
 
 test "a link whose design is only in a text that a crash has left behind is kept all the same" {
-  tab = open_game()
-  others = each(0, 11)
-  stale =
-    List.filled_by(others, n => line_at(100 + 8 * n, name: "No {n}")) + [line_at(each(360, 500))]
-  store_designs(tab, stale.map(own => Page { own }))
+  tab = open_with(numbered(each(0, 11)) + [line_at(each(360, 500))])
   tab.visit(address_of(line_at(360, name: "Friend")))
   store_designs(tab, [])
-  expect player.pages_in(tab) == ["Friend"]
+  expect pages_in(tab) == ["Friend"]
 }
 
 test "a tab that has missed a design's deletion saves it when it's chalked again" {
   tab = open_game()
   for _ in 0..2 {
     tab.click("Chalk your own")
-    player.chalk(tab, [(300, 360), (700, 360)])
-    tab.store(:unsent, "courtyard-designs", shots.designs_text([]), is_heard: false)
+    chalk(tab, [(300, 360), (700, 360)])
+    store_designs(tab, [], is_heard: false)
     tab.click("Paint it")
-    expect player.saved_in(tab)
-      == shots.designs_text([Page { own: line_at(360, name: "My design") }])
+    expect saved_in(tab) == designs_text([Page { own: line_at(360, name: "My design") }])
   }
 }
 
@@ -163,8 +157,8 @@ test "the cloud passes over a design in the umbrella's courtyard" {
 
 test "a copied link gives a friend the same design, and its maker no second page" {
   set_time_limit(120s)
-  maker = player.open_chalking()
-  player.chalk(maker, [(300, 360), (700, 360)])
+  maker = open_chalking()
+  chalk(maker, [(300, 360), (700, 360)])
   maker.type("Name", "Pram 永 <b>")
   maker.click("Paint it")
   dab(maker, 500.0, 360.0)
@@ -185,14 +179,14 @@ test "a copied link gives a friend the same design, and its maker no second page
 
 test "forty strokes that use all the chalk, with the longest name, have a short link that works" {
   set_time_limit(180s)
-  maker = player.open_chalking()
+  maker = open_chalking()
   for stroke in 0..40 {
     (x, y) = (220 + stroke % 8 * 90, 80 + stroke / 8 * 110)
-    player.chalk(maker, [(x, y), (x + 60, y + 20), (x, y + if stroke < 39 { 40 } else { 200 })])
+    chalk(maker, [(x, y), (x + 60, y + 20), (x, y + if stroke < 39 { 40 } else { 200 })])
   }
 
   expect figures_in(maker, ".chalk dd") == [0, 0]
-  cells = player.cells_chalked(maker)
+  cells = cells_chalked(maker)
   maker.type("Name", "永".repeat(24))
   for button in ["Paint it", "Take the photograph", "Copy link"] { maker.click(button) }
   friend = open_tab("/{copied_part(maker)}", browser: "friend")
@@ -229,7 +223,7 @@ test "the README's link begins a round of Line, which is kept with no photograph
   }
 
   tab.reload()
-  expect player.pages_in(tab) == ["Line"]
+  expect pages_in(tab) == ["Line"]
 }
 
 test "a query stays on the address when its link is taken off, and is in a copied link" {
@@ -246,23 +240,22 @@ test "links and a chalked design get their pages in the order that they came" {
   tab = open_design(line_at(360))
   tab.visit("/#circle.RnJpZW5k.wlH021H0.c739b698")
   tab.click("Chalk your own")
-  player.chalk(tab, [(300, 420), (700, 420)])
+  chalk(tab, [(300, 420), (700, 420)])
   tab.type("Name", "Mine")
   tab.click("Paint it")
   tab.visit("/#circle.TDA.wlDI21DI.46a616d3")
   tab.reload()
-  expect player.pages_in(tab) == ["L0", "Mine", "Friend", "Line"]
+  expect pages_in(tab) == ["L0", "Mine", "Friend", "Line"]
 }
 
 test "a link that had no room doesn't take the room that's made later" {
   set_time_limit(120s)
-  tab = open_game()
-  twelve = List.filled_by(12, n => line_at(100 + 8 * n, name: "No {n}"))
-  store_designs(tab, twelve.map(own => Page { own }))
+  twelve = numbered(12)
+  tab = open_with(twelve)
   tab.visit(address_of(line_at(360)))
   expect tab.has_text(css(".panel"), "Not kept: you already have 12 designs.")
   tab.reload()
-  player.delete(tab, "No 0")
+  delete(tab, "No 0")
   tab.reload()
-  expect player.pages_in(tab) == twelve[1..].reversed().map(own => own.name)
+  expect pages_in(tab) == twelve[1..].reversed().map(own => own.name)
 }

@@ -2,30 +2,18 @@
 import json
 import test_tabs { BrowserTab, css, open_tab }
 import ./player {
-  address_of, cells_chalked, chalk, copied_part, dab, delete, figures_in, open_game, pages_in,
-  photographed_score, saved_in, title_of,
+  address_of, canvas, cells_chalked, chalk, copied_part, dab, delete, figures_in, open_chalking,
+  open_design, open_game, pages_in, paint_line, photographed_score, title_of,
 }
-import ./rules/drags { designed, line_at }
+import ./rules/drags { designed, dotted, line_at, numbered }
 import ./rules/folio { Page }
-import ./rules/own_design { OwnDesign }
-import ./rules/places { Place }
-import ./shots { designs_text, page_scoring, store_designs }
+import ./rules/shots { blank_pages, page_scoring }
+import ./stored { designs_key, designs_text, open_with, saved_in, store_designs }
 
 with test_tabs
 
 const line: List<(Int, Int)> = [(300, 360), (700, 360)]
 const dot: List<(Int, Int)> = [(500, 200)]
-
-fn dotted(name: Str, place: Place = :circle) -> OwnDesign {
-  designed(name, [line, dot], place: place)
-}
-
-// The oldest comes first, and none has a photograph.
-fn open_with(designs: [OwnDesign]) -> BrowserTab {
-  tab = open_game()
-  store_designs(tab, designs.map(own => Page { own }))
-  tab
-}
 
 fn touch_up(tab: BrowserTab, name: Str) {
   tab.click("Album")
@@ -46,7 +34,7 @@ fn notices_in(tab: BrowserTab) -> List<Text> { tab.texts(css(".notice")) }
 
 test "renaming a design keeps its page and its photograph, and its old link finds that page" {
   set_time_limit(120s)
-  tab = player.open_chalking()
+  tab = open_chalking()
   chalk(tab, line)
   tab.type("Name", "Lien")
   tab.click("Paint it")
@@ -87,7 +75,7 @@ test "a touched-up page keeps its place, and its old and new links each hold the
 
 test "touching up is in the design's courtyard, undoes its strokes, and saves nothing if canceled" {
   set_time_limit(120s)
-  tab = open_with([dotted("Old", place: :umbrella)])
+  tab = open_with([dotted(360, name: "Old", place: :umbrella)])
   before = saved_in(tab)
   tab.click("Fish")
   touch_up(tab, "Old")
@@ -101,12 +89,12 @@ test "touching up is in the design's courtyard, undoes its strokes, and saves no
   tab.click("Cancel")
   expect title_of(tab) == "Old" and score_in(tab) == [0, 1424]
   expect tab.is_visible("This was chalked in Umbrella's courtyard.")
-  expect saved_in(tab) == before and tab.stored_keys(:unsent) == ["courtyard-designs"]
+  expect saved_in(tab) == before and tab.stored_keys(:unsent) == [designs_key]
 }
 
 test "with twelve kept, the oldest can be touched up, and is still the last" {
   set_time_limit(120s)
-  others = List.filled_by(11, n => line_at(100 + 8 * n, name: "No {n}"))
+  others = numbered(11)
   tab = open_with([line_at(360)] + others)
   touch_up(tab, "Line")
   chalk(tab, [(500, 160), (500, 560)])
@@ -131,7 +119,7 @@ test "a tap adds nothing to a design of 40 strokes until Undo" {
 }
 
 test "a design that's touched up into another page's begins that one, and changes neither" {
-  tab = open_with([line_at(360, name: "Plain"), dotted("Dotted")])
+  tab = open_with([line_at(360, name: "Plain"), dotted(360)])
   before = saved_in(tab)
   touch_up(tab, "Dotted")
   for button in ["Undo", "Paint it"] { tab.click(button) }
@@ -154,7 +142,7 @@ test "undoing a stroke leaves a photograph with its score, and so does putting t
   tab = open_game()
 
   // The dot's 112 cells are wet, and 300 of the line's.
-  store_designs(tab, [page_scoring(dotted("Mine"), 412)])
+  store_designs(tab, [page_scoring(dotted(360, name: "Mine"), 412)])
   touch_up(tab, "Mine")
   tab.type("Name", "Plain")
   for button in ["Undo", "Paint it"] { tab.click(button) }
@@ -172,8 +160,8 @@ const no_room = "This needs a page of its own. No room: delete a design first."
 
 test "a line that's touched up to lie lower gets a page of its own, and costs no photograph" {
   set_time_limit(120s)
-  tab = player.open_design(line_at(360))
-  player.paint_line(tab, 360.0)
+  tab = open_design(line_at(360))
+  paint_line(tab, 360.0)
   best = photographed_score(tab).with_commas()
   tab.click("Keep painting")
   touch_up(tab, "Line")
@@ -207,7 +195,7 @@ test "a tap that adds no cell leaves a design on its page, with its photograph" 
 
 test "chalking says nothing of a new page if there's no photograph, or another page has the result" {
   tab = open_game()
-  pages = [page_scoring(line_at(360), 1000), Page { own: dotted("Dotted") }]
+  pages = [page_scoring(line_at(360), 1000), Page { own: dotted(360) }]
   store_designs(tab, each(pages.list(), [Page { own: line_at(360) }]))
   touch_up(tab, "Line")
   chalk(tab, dot)
@@ -218,18 +206,19 @@ test "chalking says nothing of a new page if there's no photograph, or another p
 
 test "with twelve kept, a touch-up that needs a page of its own waits for a design to be deleted" {
   set_time_limit(120s)
-  others = List.filled_by(11, n => Page { own: line_at(100 + 8 * n, name: "No {n}") })
+  others = blank_pages(numbered(11))
   (tab, oldest) = (open_with([line_at(360)]), page_scoring(line_at(360), 1000))
   touch_up(tab, "Line")
   chalk(tab, dot)
   twelve = designs_text([oldest] + others)
-  tab.store(:unsent, "courtyard-designs", twelve, is_heard: each(true, false))
+  store_designs(tab, [oldest] + others, is_heard: each(true, false))
   tab.click("Paint it")
   expect cells_chalked(tab) == 1424 and notices_in(tab) == [no_room] and saved_in(tab) == twelve
   delete(tab, "No 0")
   expect notices_in(tab) == [own_page]
   tab.click("Paint it")
-  expect saved_in(tab) == designs_text([oldest] + others[1..] + [Page { own: dotted("Line") }])
+  expect saved_in(tab)
+    == designs_text([oldest] + others[1..] + [Page { own: dotted(360, name: "Line") }])
 }
 
 test "a photograph that another tab takes during a touch-up keeps its page" {
@@ -237,7 +226,7 @@ test "a photograph that another tab takes during a touch-up keeps its page" {
   first = open_with([line_at(360)])
   touch_up(first, "Line")
   chalk(first, dot)
-  second = player.open_design(line_at(360))
+  second = open_design(line_at(360))
   dab(second, 500.0, 360.0)
   score = photographed_score(second)
   expect notices_in(first) == [own_page]
@@ -248,10 +237,10 @@ test "a photograph that another tab takes during a touch-up keeps its page" {
 
 test "Touch up replaces other chalking, and Chalk your own never saves on a kept page" {
   set_time_limit(120s)
-  tab = open_with([line_at(360, name: "A"), dotted("B")])
+  tab = open_with([line_at(360, name: "A"), dotted(360, name: "B")])
   for name in ["B", "A", "A"] {
     touch_up(tab, name)
-    expect tab.value("Name") == name and tab.is_focused(player.canvas())
+    expect tab.value("Name") == name and tab.is_focused(canvas())
     expect cells_chalked(tab) == if name == "A" { 1312 } else { 1424 }
     chalk(tab, [(800, 600)])
     tab.type("Name", "Typed")
@@ -277,7 +266,7 @@ test "whatever is saved first, a character that one design has lost costs the ne
 
   // The character is in its link, is in its photograph, or is its last brace.
   (offset, left) = each<(Int, List<Text>)>((20, []), (900, ["B"]), (second.size - 1, ["B"]))
-  tab.store(:unsent, "courtyard-designs", "{whole[..start + offset]}{whole[start + offset + 1..]}")
+  tab.store(:unsent, designs_key, "{whole[..start + offset]}{whole[start + offset + 1..]}")
   tab.reload()
   var expected: List<Text> = ["C", "3"] + left
   match each(FirstSave.all) {
@@ -321,9 +310,9 @@ test "Paint it keeps what another tab has saved meanwhile, even if this one hasn
 
   // A is deleted, B is renamed and photographed, and C is kept.
   pages = [page_scoring(line_at(360, name: "Renamed"), 900), Page { own: line_at(500, name: "C") }]
-  tab.store(:unsent, "courtyard-designs", designs_text(pages), is_heard: each(true, false))
+  store_designs(tab, pages, is_heard: each(true, false))
   tab.click("Paint it")
-  expect saved_in(tab) == designs_text(pages + [Page { own: dotted("B") }])
+  expect saved_in(tab) == designs_text(pages + [Page { own: dotted(360, name: "B") }])
 }
 
 test "two tabs that give one design different strokes both keep theirs" {
@@ -345,7 +334,7 @@ test "once its page is deleted, a touch-up leaves alone a new page that has the 
   touch_up(tab, "Mine")
   chalk(tab, dot)
   delete(tab, "Mine")
-  _ = player.open_design(line_at(360, name: "A friend's"))
+  _ = open_design(line_at(360, name: "A friend's"))
   tab.click("Paint it")
   expect pages_in(tab) == ["Mine", "A friend's"]
 }
@@ -353,20 +342,20 @@ test "once its page is deleted, a touch-up leaves alone a new page that has the 
 test "a touch-up holds on to its page while another tab mends or damages the saved text" {
   set_time_limit(120s)
   tab = open_game()
-  tab.store(:unsent, "courtyard-designs", "{designs_text([Page { own: line_at(360) }])}x")
+  tab.store(:unsent, designs_key, "{designs_text([Page { own: line_at(360) }])}x")
   tab.reload()
   touch_up(tab, "Line")
   chalk(tab, dot)
-  other = player.open_design(line_at(500, name: "Other"))
+  other = open_design(line_at(500, name: "Other"))
   other.click("Take the photograph")
   other.close()
   expect folio.read_whole(saved_in(tab) else "") is not none
   expect pages_in(tab) == ["Other", "Line"]
-  tab.store(:unsent, "courtyard-designs", "{saved_in(tab) else ""}x")
+  tab.store(:unsent, designs_key, "{saved_in(tab) else ""}x")
   expect pages_in(tab) == ["Other", "Line"]
   tab.click("Paint it")
   expect saved_in(tab)
-    == designs_text([dotted("Line"), line_at(500, name: "Other")].map(own => Page { own }))
+    == designs_text(blank_pages([dotted(360, name: "Line"), line_at(500, name: "Other")]))
 }
 
 test "with no room to save it, a touch-up can still be painted, and the page stays as it was" {
@@ -382,7 +371,7 @@ test "with no room to save it, a touch-up can still be painted, and the page sta
 
 test "a link's design that's touched up has one page, until its link is opened again" {
   set_time_limit(120s)
-  tab = player.open_design(line_at(360))
+  tab = open_design(line_at(360))
   touch_up(tab, "Line")
   chalk(tab, dot)
   tab.type("Name", "Dotted")
@@ -397,8 +386,8 @@ test "a link's design that's touched up has one page, until its link is opened a
 
 test "the prompt follows a touch-up's cells, and the same cells chalked afresh keep their page" {
   set_time_limit(120s)
-  tab = player.open_design(line_at(360))
-  player.paint_line(tab, 360.0)
+  tab = open_design(line_at(360))
+  paint_line(tab, 360.0)
   best = photographed_score(tab).with_commas()
   tab.click("Keep painting")
   touch_up(tab, "Line")

@@ -5,8 +5,9 @@ import ../rules/courtyard { bucket_radius }
 import ../rules/drags { line_at }
 import ../rules/grid { Cell }
 import ../rules/places { Place }
+import ../rules/shots { cells_below, shot_of, shot_with }
 import ../rules/vector { Vector, at }
-import ../shots { cells_below, open_album, shot_of, shot_with, store_album }
+import ../stored { open_album, store_album }
 
 fn saved_by(tab: BrowserTab, button: Str) -> Picture { read_png(download_by(tab, button).body) }
 

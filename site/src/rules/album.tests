@@ -1,40 +1,19 @@
 import ./grid { cell_count }
-import ./paving { Paving }
-import ./photo { Photo }
-
-// A photograph of the circle in which just its first so many cells are wet.
-fn shot_scoring(score: Int, ticks: Int = 0) -> Shot {
-  var paving = Paving(List.filled(cell_count, 0), [50]), left = score
-  for cell, is_covered in Place.circle.design().covers {
-    if is_covered and left > 0 {
-      paving.wet(cell, 1 + cell)
-      left -= 1
-    }
-  }
-
-  Shot { photo: Photo.of(paving), ticks }
-}
+import ./shots { shot_with }
 
 test "only a better photograph replaces the one in the album" {
   var album = Album(), kept = List<Bool>()
   for number, score in [0, 20, 10, 20, 21] {
-    kept.push(album.offer(:circle, shot_scoring(score, ticks: number)))
+    kept.push(album.offer(:circle, shot_with(:circle, score, 0, ticks: number, wetness: :trace)))
   }
 
   expect kept == [false, true, false, false, true]
   expect album.best.size == 1 and album.best.get(:circle)?.ticks == 4
 }
 
-// A photograph in which just the top left corner is wet, which is outside every design.
-fn shot_spilling(spills: Int) -> Shot {
-  var paving = Paving(List.filled(cell_count, 0), [50])
-  for cell in 0..spills { paving.wet(cell, 1) }
-  Shot { photo: Photo.of(paving), ticks: 0 }
-}
-
 test "a photograph is judged by the design of the page that it's offered for" {
   var album = Album()
-  whole_circle = shot_scoring(Place.circle.design().size())
+  whole_circle = shot_with(:circle, Place.circle.design().size(), 0)
 
   // Of the other designs, only the boat covers more than half of the circle.
   expect Place.all.filter(place => album.offer(place, whole_circle)) == [:circle, :boat]
@@ -42,14 +21,15 @@ test "a photograph is judged by the design of the page that it's offered for" {
 }
 
 test "a score of nothing or less isn't kept, even in place of a worse one" {
-  var album = Album { best: Map.of([Place.circle], place => (place, shot_spilling(10))) }
-  expect [5, 0].map(spills => album.offer(:circle, shot_spilling(spills))) == [false, false]
-  expect album.offer(:circle, shot_scoring(1))
+  shots = [10, 5, 0].map(spills => shot_with(:circle, 0, spills, wetness: :trace))
+  var album = Album { best: Map.of([Place.circle], place => (place, shots[0])) }
+  expect shots[1..].map(shot => album.offer(:circle, shot)) == [false, false]
+  expect album.offer(:circle, shot_with(:circle, 1, 0))
 }
 
 test "an album reads back as it was saved, unless a photograph has the wrong size" {
   var album = Album()
-  _ = album.offer(:circle, shot_scoring(500))
+  _ = album.offer(:circle, shot_with(:circle, 500, 0, wetness: :varied))
   expect json.try_decode<Album>(json.encode(album)) == album
   too_small = `{"best":[["circle",{"photo":{"darkness":"AAAA"},"ticks":0}]]}`
   expect json.try_decode<Album>(too_small) is none
@@ -62,7 +42,7 @@ test "a damaged text gives up each page that the damage didn't touch" (
   length: u8,
   junk: Text,
 ) {
-  shot = shot_scoring(500)
+  shot = shot_with(:circle, 500, 0, wetness: :varied)
   places = [Place.fish, :circle, :tea]
   pages = places.map(place => json.encode((place, shot)))
   text = `{"best":[` + pages.join(",") + "]}"
@@ -80,6 +60,7 @@ test "a damaged text gives up each page that the damage didn't touch" (
 }
 
 test "of two pages for one courtyard, the better is salvaged" {
-  pages = each([10, 20], [20, 10]).map(score => (Place.circle, shot_scoring(score)))
-  expect salvage(`{"best":` + json.encode(pages) + "}")?.best.get(:circle) == shot_scoring(20)
+  pages = each([10, 20], [20, 10]).map(score => (Place.circle, shot_with(:circle, score, 0)))
+  expect salvage(`{"best":` + json.encode(pages) + "}")?.best.get(:circle)
+    == shot_with(:circle, 20, 0)
 }

@@ -45,3 +45,13 @@ pub fn designed(name: Str, drags: [List<(Int, Int)>], place: Place = :circle) ->
 pub fn line_at(y: Int, name: Str = "Line", place: Place = :circle) -> OwnDesign {
   designed(name, [[(300, y), (700, y)]], place: place)
 }
+
+// Such a line, and a dot at (500, 200).
+pub fn dotted(y: Int, name: Str = "Dotted", place: Place = :circle) -> OwnDesign {
+  designed(name, [[(300, y), (700, y)], [(500, 200)]], place: place)
+}
+
+// Lines to fill an album with. "No 0" is at 100, and each lies 8 below the one before.
+pub fn numbered(count: Int) -> List<OwnDesign> {
+  List.filled_by(count, n => line_at(100 + 8 * n, name: "No {n}"))
+}

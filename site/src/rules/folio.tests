@@ -1,22 +1,13 @@
-import ./drags { designed, line_at }
-import ./grid { cell_count }
-import ./paving { Paving }
-import ./photo { Photo }
-
-// A photograph in which just the design's first so many cells are wet.
-fn shot_for(own: OwnDesign, hits: Int, ticks: Int = 0) -> Shot {
-  var paving = Paving(List.filled(cell_count, 0), [50]), left = hits
-  for cell, is_covered in own.design().covers {
-    if is_covered and left > 0 {
-      paving.wet(cell, 1)
-      left -= 1
-    }
-  }
-
-  Shot { photo: Photo.of(paving), ticks }
-}
+import ./drags { designed, dotted, line_at, numbered }
+import ./shots { page_scoring, shot_for }
 
 fn names_in(folio: Folio) -> List<Text> { folio.pages.map(page => page.own.name) }
+
+fn folio_of(designs: [OwnDesign]) -> Folio {
+  var folio = Folio()
+  for own in designs { _ = folio.keep(own) }
+  folio
+}
 
 test "the same cells in the same courtyard keep their first name, strokes and photograph" {
   var folio = Folio()
@@ -32,7 +23,7 @@ test "only a better photograph that scores above zero takes a design's page" {
   var folio = Folio(), kept = List<Bool>()
   (_, own) = (folio.keep(line_at(200)), folio.keep(line_at(360)))
   for number, hits in [0, 20, 10, 20, 21] {
-    kept.push(folio.offer(own, shot_for(own, hits, ticks: number)))
+    kept.push(folio.offer(own, shot_for(own, hits, ticks: number, wetness: :trace)))
   }
 
   expect kept == [false, true, false, false, true]
@@ -40,8 +31,7 @@ test "only a better photograph that scores above zero takes a design's page" {
 }
 
 test "a thirteenth design isn't kept, and nor is the photograph of one that has no page" {
-  var folio = Folio()
-  for number in 0..12 { _ = folio.keep(line_at(100 + 8 * number, name: "{number}")) }
+  var folio = folio_of(numbered(12))
   (twelve, extra) = (copy folio, line_at(104))
   expect folio.keep(extra) == extra and not folio.offer(extra, shot_for(extra, 900))
   expect folio == twelve
@@ -51,18 +41,14 @@ test "a thirteenth design isn't kept, and nor is the photograph of one that has 
 }
 
 fn three_pages() -> Folio {
-  pages = [200, 300, 400].map(y => Page { own: line_at(y), best: shot_for(line_at(y), y) })
+  pages = [300, 400, 500].map(y => page_scoring(line_at(y), y))
   Folio { pages: [pages[0], Page { own: pages[1].own }, pages[2]] }
-}
-
-fn dotted(y: Int, name: Str = "Dotted") -> OwnDesign {
-  designed(name, [[(300, y), (700, y)], [(500, 600)]])
 }
 
 test "touching up changes a page's name and strokes, and leaves its place and its photograph" {
   var folio = three_pages(), expected = three_pages().pages
   number = each(0..3)
-  y = 200 + 100 * number
+  y = 300 + 100 * number
   own = each(line_at(y, name: "Renamed"), designed("Line", [[(700, y), (300, y)]]))
   expect folio.touch_up(line_at(y), own) == own
   expected[number].own = own
@@ -71,37 +57,35 @@ test "touching up changes a page's name and strokes, and leaves its place and it
 
 test "new cells stay on a page that has no photograph, and otherwise get a page of their own" {
   var folio = three_pages()
-  for y in [200, 300, 400] { expect folio.touch_up(line_at(y), dotted(y)) == dotted(y) }
+  for y in [300, 400, 500] { expect folio.touch_up(line_at(y), dotted(y)) == dotted(y) }
   [first, _, third] = three_pages().pages else panic("there are three")
   expect folio.pages == [
     first,
-    Page { own: dotted(300) },
-    third,
-    Page { own: dotted(200) },
     Page { own: dotted(400) },
+    third,
+    Page { own: dotted(300) },
+    Page { own: dotted(500) },
   ]
 }
 
 test "with twelve kept, only a touch-up that needs a page of its own is refused" {
-  var folio = Folio()
-  for number in 0..12 { _ = folio.keep(line_at(100 + 8 * number, name: "{number}")) }
+  var folio = folio_of(numbered(12))
   expect folio.offer(line_at(100), shot_for(line_at(100), 9))
   twelve = copy folio
   expect folio.touch_up(line_at(100), dotted(100)) fails NoRoom {}
-  expect folio.touch_up(line_at(100), line_at(108)).name == "1" and folio == twelve
+  expect folio.touch_up(line_at(100), line_at(108)).name == "No 1" and folio == twelve
   _ = folio.touch_up(line_at(100), line_at(100, name: "Renamed"))
   expect names_in(folio) == ["Renamed"] + names_in(twelve)[1..]
 }
 
 test "touching a design up into another page's changes neither" {
   var folio = three_pages()
-  expect folio.touch_up(line_at(300), line_at(each(200, 400), name: "Other")).name == "Line"
+  expect folio.touch_up(line_at(400), line_at(each(300, 500), name: "Other")).name == "Line"
   expect folio == three_pages()
 }
 
 test "with twelve kept, a touch-up is saved only if its page is still there" {
-  var folio = Folio()
-  for number in 0..12 { _ = folio.keep(line_at(100 + 8 * number, name: "{number}")) }
+  var folio = folio_of(numbered(12))
   twelve = copy folio
   expect folio.touch_up(line_at(360), dotted(360)) == dotted(360) and folio == twelve
   _ = folio.touch_up(line_at(100), dotted(100))
@@ -113,7 +97,7 @@ test "with twelve kept, a touch-up is saved only if its page is still there" {
 
 test "after a touch-up, each design's photograph is beaten only on its own cells" {
   var folio = Folio()
-  (line, longer) = (line_at(360), designed("Longer", [[(300, 360), (700, 360)], [(500, 200)]]))
+  (line, longer) = (line_at(360), dotted(360))
   _ = folio.keep(longer)
   expect folio.offer(longer, shot_for(longer, 412))
   _ = folio.touch_up(longer, line)
@@ -162,7 +146,7 @@ test "damage costs only the designs and the photographs that it touches" (
 
 test "whichever character the second page loses, the first and the third are found whole" {
   set_time_limit(120s)
-  pages = [200, 300, 400].map(y => Page { own: line_at(y), best: shot_for(line_at(y), y) })
+  pages = [300, 400, 500].map(y => page_scoring(line_at(y), y))
   (text, second) = (json.encode(Folio { pages }), json.encode(pages[1]))
   start = text.find_bytes(second) else panic("it's there")
 
@@ -176,8 +160,7 @@ test "whichever character the second page loses, the first and the third are fou
 }
 
 test "links take the room that's left in order, and rename nothing" {
-  var folio = Folio()
-  for number in 0..10 { _ = folio.keep(line_at(100 + 8 * number, name: "{number}")) }
+  var folio = folio_of(numbered(10))
   ten = names_in(folio)
   folio.admit(
     [(100, "Kept"), (300, "A"), (300, "A again"), (400, "B"), (500, "C")].map(

@@ -1,16 +1,12 @@
 import json
 import test_tabs { BrowserTab, TabStorageArea, css }
-import ../player { dab, figures_in, open_game, paint_circle }
+import ../player { dab, download_by, figures_in, open_game, paint_circle, photographed_score }
 import ../rules/album { Album }
 import ../rules/photo { Shot }
-import ../shots { open_album, shot_with, store_album }
+import ../rules/shots { shot_with }
+import ../stored { album_key, apology, open_album, store_album }
 
 with test_tabs
-
-fn photographed_score(tab: BrowserTab) -> Int {
-  tab.click("Take the photograph")
-  figures_in(tab, ".final dd")[0]
-}
 
 test "the album keeps the best photograph, through a worse one and a reload" {
   set_time_limit(120s)
@@ -26,7 +22,7 @@ test "the album keeps the best photograph, through a worse one and a reload" {
   expect tab.name_of(css("[aria-label=Fish] .stars")) == "0 of 3 stars"
   tab.click("Album")
   expect tab.is_visible("1 of 24 stars") and figures_in(tab, ".best") == [best]
-  expect player.download_by(tab, "Save Circle").name == "courtyard-circle.png"
+  expect download_by(tab, "Save Circle").name == "courtyard-circle.png"
 }
 
 test "two tabs add to the same album" {
@@ -54,7 +50,7 @@ test "a photograph is still scored if the saved album is damaged, or there's no 
   tab = open_game()
   if each(true, false) {
     damaged = `{"best":[["circle",{"photo":{"darkness":"AAAA"}}]]}`
-    tab.store(each(:unsent, :local), "courtyard-album", damaged)
+    tab.store(each(:unsent, :local), album_key, damaged)
     tab.reload()
     tab.click("Take the brush")
   } else {
@@ -87,7 +83,7 @@ test "a best photograph is saved where it outlasts a killed browser" {
   tab = open_game()
   dab(tab, 285.0, 360.0)
   score = photographed_score(tab)
-  saved = json.try_decode<Album>(tab.stored(:unsent, "courtyard-album") else "")
+  saved = json.try_decode<Album>(tab.stored(:unsent, album_key) else "")
   expect saved?.tallies().get(:circle)?.score() == score
 }
 
@@ -96,7 +92,7 @@ test "what an earlier version saved stays in the album, and has to be beaten" {
   store_album(tab, [(:fish, shot_with(:fish, 200, 0)), (:tea, shot_with(:tea, 300, 0))])
   pages = [(Place.circle, 1000), (:fish, 100), (:tea, 400)]
   store_album(tab, pages.map(((place, hits)) => (place, shot_with(place, hits, 0))), area: :local)
-  earlier = tab.stored(:local, "courtyard-album")
+  earlier = tab.stored(:local, album_key)
   tab.reload()
   tab.click("Album")
   expect figures_in(tab, ".best") == [1000, 200, 400]
@@ -106,10 +102,8 @@ test "what an earlier version saved stays in the album, and has to be beaten" {
   tab.reload()
   tab.click("Album")
   expect figures_in(tab, ".best") == [1000, 200, 400]
-  expect tab.stored(:local, "courtyard-album") == earlier
+  expect tab.stored(:local, album_key) == earlier
 }
-
-const apology = "Some saved photographs couldn't be read."
 
 fn page_text(name: Str, shot: Shot) -> Text { json.encode((name, shot)) }
 fn album_text(pages: [Text]) -> Text { `{"best":[` + pages.join(",") + "]}" }
@@ -118,7 +112,7 @@ fn short_circle() -> Text { `["circle",{"photo":{"darkness":"AAAA"},"ticks":0}]`
 
 fn open_album_saved_as(text: Str, area: TabStorageArea) -> BrowserTab {
   tab = open_game()
-  tab.store(area, "courtyard-album", text)
+  tab.store(area, album_key, text)
   tab.reload()
   tab.click("Album")
   tab
@@ -141,7 +135,7 @@ test "the album says when its whole text can't be read, and not when it's new or
   tab = open_album_saved_as(each("not an album", `{"worst":7}`), area)
   expect tab.count(css(".blank")) == 8 and tab.is_visible(apology)
   for text in [none, some(album_text([])), some(album_text([good_fish()]))] {
-    tab.store(area, "courtyard-album", text)
+    tab.store(area, album_key, text)
     expect not tab.is_visible(apology)
   }
 }
@@ -194,7 +188,7 @@ test "a page that can be read stays, even if it no longer scores above zero" {
 test "a tab that has missed a damaged save still keeps its good pages" {
   tab = open_game()
   text = album_text([short_circle(), good_fish()])
-  tab.store(:unsent, "courtyard-album", text, is_heard: false)
+  tab.store(:unsent, album_key, text, is_heard: false)
   dab(tab, 285.0, 360.0)
   _ = photographed_score(tab)
   tab.reload()
@@ -207,7 +201,7 @@ test "each unreadable text is set aside, even if storage was full at first" {
   tab = open_game()
   texts = [album_text([good_fish(), short_circle()]), "not an album"]
   for text in texts {
-    tab.store(:unsent, "courtyard-album", text)
+    tab.store(:unsent, album_key, text)
     tab.reload()
     tab.click("Take the brush")
     dab(tab, 285.0, 360.0)
@@ -215,7 +209,7 @@ test "each unreadable text is set aside, even if storage was full at first" {
       tab.set_storage_full(is_full)
       _ = photographed_score(tab)
       tab.click("Keep painting")
-      expect (tab.stored(:unsent, "courtyard-album") == text) == is_full
+      expect (tab.stored(:unsent, album_key) == text) == is_full
     }
   }
 

@@ -1,7 +1,7 @@
 import test_tabs { BrowserTab, css, role, wait }
 import ../player {
-  canvas, cells_chalked, chalk, dab, figures_in, looks_wet, move_to, open_chalking, open_game,
-  title_of,
+  address_of, canvas, cells_chalked, chalk, dab, figures_in, looks_wet, move_to, open_chalking,
+  open_game, pixels_per_unit, put_brush_aside, title_of,
 }
 import ../rules/drags { line_at }
 
@@ -15,7 +15,7 @@ fn chalk_line(tab: BrowserTab) { chalk(tab, [(300, 360), (700, 360)]) }
 fn chalk_left(tab: BrowserTab) -> List<Int> { figures_in(tab, ".chalk dd") }
 
 fn is_outlined(tab: BrowserTab, x: F64, y: F64) -> Bool {
-  scale = player.pixels_per_unit(tab)
+  scale = pixels_per_unit(tab)
   [-2.0, 0.0, 2.0].any(aside => {
     color = tab.color_at(canvas(), (x + aside) * scale, y * scale)
     color.r - color.g > 45
@@ -41,7 +41,7 @@ test "a drag and a tap are counted, wet nothing, and can be undone" {
 test "chalking clears the painting and the design, and has no photograph or gardener" {
   tab = open_game()
   dab(tab, 285.0, 360.0)
-  player.put_brush_aside(tab)
+  put_brush_aside(tab)
   expect looks_wet(tab, 285.0, 360.0) and [121.0, 122.0].any(y => is_outlined(tab, 500.0, y))
   if each(false, true) { tab.click("Show me") }
   tab.click("Chalk your own")
@@ -61,7 +61,7 @@ test "the chalk shows just the design's cells, while chalking and while painting
   // This one runs under the top rows, and over the pots in the corner.
   chalk(tab, [(20, 40), (700, 40)])
   if each(false, true) { tab.click("Paint it") }
-  player.put_brush_aside(tab)
+  put_brush_aside(tab)
   expect is_outlined(tab, 500.0, 41.0) and is_outlined(tab, 500.0, 62.0)
   expect is_outlined(tab, 70.0, 62.0) and is_outlined(tab, 300.0, 577.0)
   expect not [17.0, 38.0, 66.0].any(y => is_outlined(tab, 500.0, y))
@@ -146,7 +146,7 @@ test "Cancel, or choosing a courtyard or a design, keeps nothing" {
     tab.type("Name", "Pram")
     match way {
       "album" => for button in ["Album", "Paint Cat"] { tab.click(button) }
-      "link" => tab.visit(player.address_of(line_at(200)))
+      "link" => tab.visit(address_of(line_at(200)))
       else => tab.click(way)
     }
 
@@ -162,7 +162,7 @@ test "a dialog or an interrupted touch ends a stroke, and a second finger doesn'
   tab.pointer_up()
   tab.press("escape")
   move_to(tab, 700.0, 200.0)
-  scale = player.pixels_per_unit(tab)
+  scale = pixels_per_unit(tab)
   tab.finger_down(canvas(), 500.0 * scale, 400.0 * scale)
   tab.finger_down(canvas(), 800.0 * scale, 400.0 * scale, finger: 2)
   tab.finger_move(canvas(), 800.0 * scale, 500.0 * scale, finger: 2)

@@ -1,15 +1,17 @@
 import test_tabs { css }
 import ../player {
-  address_of, chalk, dab, delete, figures_in, open_chalking, open_design, open_game, pages_in,
-  paint_line, photographed_score, saved_in, title_of,
+  address_of, chalk, dab, delete, download_by, figures_in, open_chalking, open_design, open_game,
+  pages_in, paint_line, photographed_score, title_of,
 }
-import ../rules/drags { designed, line_at }
-import ../shots { designs_text, page_scoring, shot_with, store_album, store_designs }
+import ../rules/drags { designed, line_at, numbered }
+import ../rules/shots { page_scoring, shot_with }
+import ../stored {
+  album_key, apology, designs_key, designs_text, saved_in, store_album, store_designs,
+}
 
 with test_tabs
 
 const not_kept = "Not kept: you already have 12 designs."
-const apology = "Some saved photographs couldn't be read."
 
 test "a design and its best photograph outlast a reload, and earn none of the 24 stars" {
   set_time_limit(120s)
@@ -28,7 +30,7 @@ test "a design and its best photograph outlast a reload, and earn none of the 24
   tab.click("Album")
   expect tab.is_visible("0 of 24 stars") and tab.count(css(".album > ul .blank")) == 8
   expect tab.name_of(css(".my-designs .stars")) == "3 of 3 stars"
-  expect tab.stored(:unsent, "courtyard-album") is none
+  expect tab.stored(:unsent, album_key) is none
   tab.click("Paint Pram 永 <b>")
   expect title_of(tab) == "Pram 永 <b>" and figures_in(tab, ".total") == [0, 1312]
 }
@@ -52,16 +54,14 @@ test "the same design keeps its first name and its photograph, and the newest co
 test "a thirteenth is painted but not kept, and a deleted design doesn't come back" {
   set_time_limit(180s)
   tab = open_game()
-  store_designs(
-    tab,
-    List.filled_by(12, n => page_scoring(line_at(100 + 8 * n, name: "No {n}"), n + 1)),
-  )
+  designs = numbered(12)
+  store_designs(tab, List.filled_by(12, n => page_scoring(designs[n], n + 1)))
   (twelve, link) = (saved_in(tab), address_of(line_at(360, name: "New")))
   tab.visit(link)
   expect title_of(tab) == "New" and tab.is_visible(not_kept)
   dab(tab, 500.0, 360.0)
   expect photographed_score(tab) > 0 and tab.has_text(css("dialog"), not_kept)
-  expect player.download_by(tab, "Save the picture").name == "courtyard-new.png"
+  expect download_by(tab, "Save the picture").name == "courtyard-new.png"
   tab.click("Try again")
   delete(tab, "No 5", answer: "Cancel")
   expect saved_in(tab) == twelve
@@ -89,7 +89,7 @@ test "tabs that haven't heard of each other's changes lose nothing, and bring no
 
   // Meanwhile A is deleted, and C is kept.
   pages = [page_scoring(line_at(360, name: "B"), 900), Page { own: line_at(500, name: "C") }]
-  first.store(:unsent, "courtyard-designs", designs_text(pages), is_heard: false)
+  store_designs(first, pages, is_heard: false)
   dab(first, 600.0, 200.0)
   expect photographed_score(first) > scores[0]
   first.reload()
@@ -104,7 +104,7 @@ test "a design or a photograph that can't be read costs no other, and the album 
   middle = whole.find_bytes("{line_at(300, name: "At 300")}") else panic("it's there")
   (cut_at, left) = each<(Int, List<Text>)>((middle + 9, []), (middle + 900, ["At 300"]))
   text = "{whole[..cut_at]}{whole[cut_at + 1..]}"
-  tab.store(:unsent, "courtyard-designs", text)
+  tab.store(:unsent, designs_key, text)
   if each(true, false) { tab.reload() }
   expect pages_in(tab) == ["At 400", "400"] + left + ["At 200", "200"]
   tab.click("Album")

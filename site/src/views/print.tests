@@ -1,8 +1,12 @@
 import test_tabs { BrowserTab, TestColor, css, role, wait }
-import ../player { dab, figures_in, open_game, paint_circle, put_brush_aside }
-import ../rules/drags { line_at }
+import ../player {
+  address_of, dab, download_by, figures_in, move_to, open_design, open_game, paint_circle,
+  paint_line, photographed_score, redness_at,
+}
+import ../rules/drags { line_at, numbered }
 import ../rules/folio { Page }
-import ../shots { page_scoring, shot_with, store_album, store_designs }
+import ../rules/shots { blank_pages, page_scoring, shot_with }
+import ../stored { store_album, store_designs }
 
 with test_tabs
 
@@ -73,7 +77,7 @@ test "a well-painted circle earns three stars, can be saved, and leads on to the
   paint_circle(tab)
   tab.click("Take the photograph")
   expect tab.name_of(css("dialog .stars")) == "3 of 3 stars"
-  picture = player.download_by(tab, "Save the picture")
+  picture = download_by(tab, "Save the picture")
   expect picture.name == "courtyard-circle.png" and picture.body[1..4] == "PNG".bytes
   tab.click("Next: Fish")
   expect tab.texts(css(".place h2")) == ["Fish 7:15"]
@@ -90,9 +94,9 @@ test "the cloud crosses its courtyard, and the print has it where it was" {
   set_time_limit(120s)
   tab = open_game()
   tab.click("Umbrella")
-  expect player.redness_at(tab, 60.0, 300.0) < 175 and player.redness_at(tab, 600.0, 220.0) > 210
+  expect redness_at(tab, 60.0, 300.0) < 175 and redness_at(tab, 600.0, 220.0) > 210
   wait(25s)
-  expect player.redness_at(tab, 60.0, 300.0) > 210 and player.redness_at(tab, 600.0, 220.0) < 175
+  expect redness_at(tab, 60.0, 300.0) > 210 and redness_at(tab, 600.0, 220.0) < 175
   tab.press("p")
   expect print_color(tab, 60.0, 300.0).r > 210 and print_color(tab, 600.0, 220.0).r < 175
 }
@@ -110,7 +114,7 @@ test "a spill on a flowerpot shows in the print that it counts against" {
 
 test "Space that's still held from painting doesn't press the photograph's Try again" {
   tab = open_game()
-  player.move_to(tab, 715.0, 360.0)
+  move_to(tab, 715.0, 360.0)
   wait(1.4s)
   tab.key_down("space")
   wait(200ms)
@@ -131,7 +135,7 @@ test "a photograph's buttons fill each of their rows, whichever of them there ar
   set_time_limit(120s)
   tab = open_game()
   (title, has_star) = each(("Circle", false), ("Circle", true), ("Forever", false), ("Line", false))
-  if title == "Line" { tab.visit(player.address_of(line_at(360))) } else { tab.click(title) }
+  if title == "Line" { tab.visit(address_of(line_at(360))) } else { tab.click(title) }
   if has_star { paint_circle(tab, degrees: 180) }
   tab.click("Take the photograph")
   expect (tab.count(css("dialog .earned")) > 0) == has_star
@@ -166,13 +170,10 @@ test "with storage full, or for a thirteenth design, three stars aren't said to 
   set_time_limit(120s)
   tab = open_game()
   others = each(0, 12)
-  store_designs(tab, List.filled_by(others, n => Page {
-    own: line_at(100 + 8 * n, name: "No {n}"),
-  }))
-
-  tab.visit(player.address_of(line_at(360)))
+  store_designs(tab, blank_pages(numbered(others)))
+  tab.visit(address_of(line_at(360)))
   tab.set_storage_full(others == 0)
-  player.paint_line(tab, 360.0)
+  paint_line(tab, 360.0)
   tab.click("Take the photograph")
   expect tab.name_of(css("dialog .stars")) == "3 of 3 stars"
   expect what_dialog_says(tab) == [false, false, true]
@@ -195,14 +196,14 @@ test "the dialog and the album say that a photograph is kept just if it is" {
       earlier.map(it => page_scoring(line_at(360), it)) else Page { own: line_at(360) },
     ])
     for button in ["Album", "Paint Line"] { tab.click(button) }
-    player.paint_line(tab, 360.0)
+    paint_line(tab, 360.0)
   } else {
     if earlier is some(hits) { store_album(tab, [(:circle, shot_with(:circle, hits, 0))]) }
     paint_circle(tab, degrees: 90)
   }
 
   tab.set_storage_full(is_full)
-  score = player.photographed_score(tab)
+  score = photographed_score(tab)
   (said, has_every_star) = (what_dialog_says(tab), tab.count(css("dialog .earned")) == 3)
   tab.click("Keep painting")
   kept = scores_in_album(open_game())
@@ -214,8 +215,8 @@ test "the dialog and the album say that a photograph is kept just if it is" {
 
 test "an open dialog stops saying that its photograph is kept when another tab beats or deletes it" {
   set_time_limit(120s)
-  tab = player.open_design(line_at(360))
-  player.paint_line(tab, 360.0)
+  tab = open_design(line_at(360))
+  paint_line(tab, 360.0)
   tab.click("Take the photograph")
   expect what_dialog_says(tab) == [true, true, false]
   store_designs(tab, [page_scoring(line_at(360), 1312)])

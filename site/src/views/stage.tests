@@ -1,6 +1,7 @@
 import test_tabs { BrowserTab, css, wait }
 import ../player {
-  canvas, dab, looks_wet, move_to, open_game, pixels_per_unit, put_brush_aside, redness_at,
+  address_of, canvas, dab, figures_in, looks_wet, move_to, open_game, pixels_per_unit,
+  put_brush_aside, redness_at,
 }
 import ../rules/drags { line_at }
 
@@ -74,7 +75,7 @@ test "the keys paint a line, even just after a button has been clicked" {
   tab.key_up("space")
 
   // That's 240 units of a stroke that's about 38 wide, at 16 square units to a cell.
-  expect 500 < player.figures_in(tab, ".sum").sum() < 650
+  expect 500 < figures_in(tab, ".sum").sum() < 650
 }
 
 test "a photograph taken in mid-stroke leaves the brush lifted, and the keys working" {
@@ -106,14 +107,14 @@ test "a tab that comes back makes up for no more than a quarter of a second" {
   tab = open_game()
   tab.click("Show me")
   wait(2s)
-  before = player.figures_in(tab, ".water dd")[0]
+  before = figures_in(tab, ".water dd")[0]
   tab.hide()
   wait(5m)
   tab.show()
   wait(200ms)
 
   // The gardener uses 58 ml a second.
-  expect 0 < before - player.figures_in(tab, ".water dd")[0] < 30
+  expect 0 < before - figures_in(tab, ".water dd")[0] < 30
 }
 
 test "a key that's let go after the focus has left doesn't stay down" {
@@ -186,7 +187,7 @@ fn cells_wet_by_keys(tab: BrowserTab) -> Int {
   for key in ["up", "space"] { tab.key_down(key) }
   wait(1.5s)
   for key in ["up", "space"] { tab.key_up(key) }
-  player.figures_in(tab, ".sum").sum()
+  figures_in(tab, ".sum").sum()
 }
 
 // At full speed it's about 800.
@@ -218,7 +219,7 @@ fn sit_through(tab: BrowserTab, interlude: Interlude, meanwhile: fn()) {
     :new_round => tab.press("r")
     :photograph | :album => tab.press("escape")
     :chalking => tab.click("Cancel")
-    :link => tab.visit(player.address_of(line_at(360)))
+    :link => tab.visit(address_of(line_at(360)))
     :lost_focus => tab.focus(canvas())
     :nothing | :gardener => {}
   }
@@ -252,9 +253,9 @@ test "Shift slows a stroke from when it goes down until it's let go" {
   for is_down in [true, false] {
     if is_down { tab.key_down("shift") } else { tab.key_up("shift") }
     wait(300ms)
-    before = player.figures_in(tab, ".sum").sum()
+    before = figures_in(tab, ".sum").sum()
     wait(500ms)
-    gains.push(player.figures_in(tab, ".sum").sum() - before)
+    gains.push(figures_in(tab, ".sum").sum() - before)
   }
 
   expect gains[0] < 180 and gains[1] > 240
