@@ -126,7 +126,12 @@ pub fn pages_in(tab: BrowserTab) -> List<Text> {
   pages
 }
 
-pub fn delete(tab: BrowserTab, name: Str, answer: Str = "Delete") {
+pub fn begin_touch_up(tab: BrowserTab, name: Str) {
+  tab.click("Album")
+  tab.click("Touch up {name}")
+}
+
+pub fn delete_design(tab: BrowserTab, name: Str, answer: Str = "Delete") {
   tab.click("Album")
   tab.click("Delete {name}")
   tab.click(css(".confirm button", text: answer))

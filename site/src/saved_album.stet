@@ -4,16 +4,16 @@ import ./rules/album { Album, read_whole, salvage }
 import ./rules/photo { Shot }
 import ./rules/places { Place }
 
-const album_key = "courtyard-album"
+const storage_key = "courtyard-album"
 
 // This area outlasts a browser that's killed. One slot reads all or nothing, and a second reads a
 // damaged text's good pages, which it holds on to even if a sound text takes that one's place.
-live whole = storage.slot(album_key, Album(), from_text: read_whole, area: :unsent)
-live salvaged = storage.slot(album_key, Album(), from_text: salvage, area: :unsent)
+live whole = storage.slot(storage_key, Album(), from_text: read_whole, area: :unsent)
+live salvaged = storage.slot(storage_key, Album(), from_text: salvage, area: :unsent)
 
 // Earlier versions of the page save here. It's only read.
-live earlier_whole = storage.slot(album_key, Album(), from_text: read_whole)
-live earlier_salvaged = storage.slot(album_key, Album(), from_text: salvage)
+live earlier_whole = storage.slot(storage_key, Album(), from_text: read_whole)
+live earlier_salvaged = storage.slot(storage_key, Album(), from_text: salvage)
 
 // The photographs that the next save takes in.
 live strays = combined(combined(@salvaged.value, @earlier_whole.value), @earlier_salvaged.value)
@@ -32,7 +32,7 @@ pub fn stars_at(place: Place) -> Int { @tallies.get(place)?.stars() else 0 }
 // A slot whose save has failed holds the change all the same. So those above are only read, and the
 // game shows only what's really saved. This one does the saving, and first sets aside a damaged
 // text.
-live writer = storage.slot(album_key, Album(), from_text: read_whole, area: :unsent)
+live writer = storage.slot(storage_key, Album(), from_text: read_whole, area: :unsent)
 
 pub fn offer(place: Place, shot: Shot) {
   var changed = newest()

@@ -5,13 +5,13 @@ import ./rules/folio { Folio, read_whole, salvage }
 import ./rules/own_design { OwnDesign }
 import ./rules/photo { Shot }
 
-const designs_key = "courtyard-designs"
+const storage_key = "courtyard-designs"
 
 // As in saved_album.stet, one slot reads all or nothing, a second reads a damaged text's good
 // pages, and a third does the saving.
-live whole = storage.slot(designs_key, Folio(), from_text: read_whole, area: :unsent)
-live salvaged = storage.slot(designs_key, Folio(), from_text: salvage_or_empty, area: :unsent)
-live writer = storage.slot(designs_key, Folio(), from_text: read_whole, area: :unsent)
+live whole = storage.slot(storage_key, Folio(), from_text: read_whole, area: :unsent)
+live salvaged = storage.slot(storage_key, Folio(), from_text: salvage_or_empty, area: :unsent)
+live writer = storage.slot(storage_key, Folio(), from_text: read_whole, area: :unsent)
 
 // A slot that's given none holds on to its old pages. The album lets it, but here that would bring
 // back a design that has been deleted.

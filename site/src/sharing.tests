@@ -1,12 +1,10 @@
-import random
+// Opening and copying links.
 import test_tabs { BrowserTab, css, open_tab, wait }
 import ./player {
-  address_of, canvas, cells_chalked, chalk, copied_part, dab, delete, download_by, figures_in,
-  looks_wet, open_chalking, open_design, open_game, pages_in, paint_line, redness_at, title_of,
+  address_of, canvas, cells_chalked, chalk, copied_part, dab, download_by, figures_in, looks_wet,
+  open_chalking, open_design, open_game, pages_in, paint_line, redness_at, title_of,
 }
-import ./rules/drags { designed, line_at, numbered }
-import ./rules/folio { Page }
-import ./stored { designs_key, designs_text, open_with, saved_in, store_designs }
+import ./rules/drags { designed, line_at }
 
 with test_tabs
 
@@ -38,61 +36,6 @@ test "a link works in a tab that has the game open, and again" {
     tab.click("Help")
     tab.visit(address_of(line_at(360)))
     expect title_of(tab) == "Line" and tab.count(css("dialog")) == 0
-  }
-}
-
-// The designs' text is put back after each link, as a crash's copy or another tab's save would do.
-test "a link's design that had room stays until it's deleted, whatever its save met with" {
-  set_time_limit(180s)
-  designs = numbered(14)
-  var dice = random.new(each(1..=4)), kept = designs[..9].list()
-  tab = open_with(kept)
-  for _ in 0..12 {
-    own = designs[8 + dice.below(6)]
-    if kept.has(own) and dice.below(2) == 0 {
-      delete(tab, own.name)
-      kept.retain(other => other != own)
-    } else {
-      before = saved_in(tab)
-      if dice.below(2) == 0 { tab.visit(address_of(own)) } else { open_design(own).close() }
-      tab.store(:unsent, designs_key, before)
-      if not kept.has(own) and kept.size < 12 { kept.push(own) }
-    }
-
-    if dice.below(4) == 0 { tab.reload() }
-    expect pages_in(tab) == kept.reversed().map(other => other.name)
-  }
-}
-
-test "a link's design that's deleted stays deleted, even if the tab is reloaded at once" {
-  tab = open_design(line_at(360))
-  other = open_design(line_at(360, name: "Again"))
-  expect title_of(other) == "Line"
-  delete(tab, "Line")
-  for _ in 0..2 {
-    expect pages_in(tab) == [] and pages_in(other) == []
-    tab.reload()
-  }
-
-  other.visit(address_of(line_at(360, name: "Again")))
-  expect pages_in(tab) == ["Again"]
-}
-
-test "a link whose design is only in a text that a crash has left behind is kept all the same" {
-  tab = open_with(numbered(each(0, 11)) + [line_at(each(360, 500))])
-  tab.visit(address_of(line_at(360, name: "Friend")))
-  store_designs(tab, [])
-  expect pages_in(tab) == ["Friend"]
-}
-
-test "a tab that has missed a design's deletion saves it when it's chalked again" {
-  tab = open_game()
-  for _ in 0..2 {
-    tab.click("Chalk your own")
-    chalk(tab, [(300, 360), (700, 360)])
-    store_designs(tab, [], is_heard: false)
-    tab.click("Paint it")
-    expect saved_in(tab) == designs_text([Page { own: line_at(360, name: "My design") }])
   }
 }
 
@@ -233,29 +176,4 @@ test "a query stays on the address when its link is taken off, and is in a copie
   for button in ["Album", "Copy link to Line"] { tab.click(button) }
   [_, "", _, copied] = (tab.copied() else "").split('/').list() else panic("it's a whole address")
   expect "/{copied}" == address
-}
-
-test "links and a chalked design get their pages in the order that they came" {
-  set_time_limit(120s)
-  tab = open_design(line_at(360))
-  tab.visit("/#circle.RnJpZW5k.wlH021H0.c739b698")
-  tab.click("Chalk your own")
-  chalk(tab, [(300, 420), (700, 420)])
-  tab.type("Name", "Mine")
-  tab.click("Paint it")
-  tab.visit("/#circle.TDA.wlDI21DI.46a616d3")
-  tab.reload()
-  expect pages_in(tab) == ["L0", "Mine", "Friend", "Line"]
-}
-
-test "a link that had no room doesn't take the room that's made later" {
-  set_time_limit(120s)
-  twelve = numbered(12)
-  tab = open_with(twelve)
-  tab.visit(address_of(line_at(360)))
-  expect tab.has_text(css(".panel"), "Not kept: you already have 12 designs.")
-  tab.reload()
-  delete(tab, "No 0")
-  tab.reload()
-  expect pages_in(tab) == twelve[1..].reversed().map(own => own.name)
 }

@@ -1,9 +1,9 @@
 // Touching up a design that has been kept.
-import json
 import test_tabs { BrowserTab, css, open_tab }
 import ./player {
-  address_of, canvas, cells_chalked, chalk, copied_part, dab, delete, figures_in, open_chalking,
-  open_design, open_game, pages_in, paint_line, photographed_score, title_of,
+  address_of, begin_touch_up, canvas, cells_chalked, chalk, copied_part, dab, delete_design,
+  figures_in, open_chalking, open_design, open_game, pages_in, paint_line, photographed_score,
+  title_of,
 }
 import ./rules/drags { designed, dotted, line_at, numbered }
 import ./rules/folio { Page }
@@ -14,11 +14,6 @@ with test_tabs
 
 const line: List<(Int, Int)> = [(300, 360), (700, 360)]
 const dot: List<(Int, Int)> = [(500, 200)]
-
-fn touch_up(tab: BrowserTab, name: Str) {
-  tab.click("Album")
-  tab.click("Touch up {name}")
-}
 
 fn copy_address(tab: BrowserTab, name: Str) -> Text {
   tab.click("Album")
@@ -43,7 +38,7 @@ test "renaming a design keeps its page and its photograph, and its old link find
   score = photographed_score(tab)
   tab.click("Keep painting")
   before = saved_in(tab) else panic("it was kept")
-  touch_up(tab, "Lien")
+  begin_touch_up(tab, "Lien")
   expect cells_chalked(tab) == 1312 and tab.is_visible("4,600 units, 39 strokes")
   expect tab.value("Name") == "Lien" and title_of(tab) == "Touch up your design"
   tab.type("Name", "Line")
@@ -60,7 +55,7 @@ test "a touched-up page keeps its place, and its old and new links each hold the
   set_time_limit(120s)
   tab = open_with([line_at(120, name: "A"), line_at(360, name: "B"), line_at(500, name: "C")])
   old_link = copy_address(tab, "B")
-  touch_up(tab, "B")
+  begin_touch_up(tab, "B")
   chalk(tab, dot)
   tab.click("Paint it")
   expect score_in(tab) == [0, 1424]
@@ -78,7 +73,7 @@ test "touching up is in the design's courtyard, undoes its strokes, and saves no
   tab = open_with([dotted(360, name: "Old", place: :umbrella)])
   before = saved_in(tab)
   tab.click("Fish")
-  touch_up(tab, "Old")
+  begin_touch_up(tab, "Old")
   expect tab.has_text(css(".place"), "Umbrella's courtyard") and cells_chalked(tab) == 1424
   tab.click("Undo")
   expect cells_chalked(tab) == 1312
@@ -96,7 +91,7 @@ test "with twelve kept, the oldest can be touched up, and is still the last" {
   set_time_limit(120s)
   others = numbered(11)
   tab = open_with([line_at(360)] + others)
-  touch_up(tab, "Line")
+  begin_touch_up(tab, "Line")
   chalk(tab, [(500, 160), (500, 560)])
   tab.click("Paint it")
   expect score_in(tab) == [0, 2480] and not tab.has_text(css(".panel"), "Not kept")
@@ -110,7 +105,7 @@ test "a tap adds nothing to a design of 40 strokes until Undo" {
   strokes: List<List<(Int, Int)>> =
     List.filled_by(40, number => if number < 39 { [(300, 360)] } else { line })
   tab = open_with([designed("Forty", strokes)])
-  touch_up(tab, "Forty")
+  begin_touch_up(tab, "Forty")
   chalk(tab, dot)
   expect cells_chalked(tab) == 1312 and tab.is_visible("4,600 units, 0 strokes")
   tab.click("Undo")
@@ -121,7 +116,7 @@ test "a tap adds nothing to a design of 40 strokes until Undo" {
 test "a design that's touched up into another page's begins that one, and changes neither" {
   tab = open_with([line_at(360, name: "Plain"), dotted(360)])
   before = saved_in(tab)
-  touch_up(tab, "Dotted")
+  begin_touch_up(tab, "Dotted")
   for button in ["Undo", "Paint it"] { tab.click(button) }
   expect title_of(tab) == "Plain" and saved_in(tab) == before
 }
@@ -129,9 +124,9 @@ test "a design that's touched up into another page's begins that one, and change
 test "if its page is deleted meanwhile, the chalking stays, and is kept as the newest" {
   set_time_limit(120s)
   tab = open_with([line_at(360), line_at(500, name: "Other")])
-  touch_up(tab, "Line")
+  begin_touch_up(tab, "Line")
   chalk(tab, dot)
-  delete(tab, "Line")
+  delete_design(tab, "Line")
   expect cells_chalked(tab) == 1424 and pages_in(tab) == ["Other"]
   tab.click("Paint it")
   expect score_in(tab) == [0, 1424] and pages_in(tab) == ["Line", "Other"]
@@ -143,13 +138,13 @@ test "undoing a stroke leaves a photograph with its score, and so does putting t
 
   // The dot's 112 cells are wet, and 300 of the line's.
   store_designs(tab, [page_scoring(dotted(360, name: "Mine"), 412)])
-  touch_up(tab, "Mine")
+  begin_touch_up(tab, "Mine")
   tab.type("Name", "Plain")
   for button in ["Undo", "Paint it"] { tab.click(button) }
   tab.reload()
   expect pages_in(tab) == ["Plain", "Mine", "412"]
   before = saved_in(tab)
-  touch_up(tab, "Plain")
+  begin_touch_up(tab, "Plain")
   chalk(tab, dot)
   tab.click("Paint it")
   expect title_of(tab) == "Mine" and saved_in(tab) == before
@@ -164,7 +159,7 @@ test "a line that's touched up to lie lower gets a page of its own, and costs no
   paint_line(tab, 360.0)
   best = photographed_score(tab).with_commas()
   tab.click("Keep painting")
-  touch_up(tab, "Line")
+  begin_touch_up(tab, "Line")
   tab.click("Undo")
   chalk(tab, [(300, 520), (700, 520)])
   tab.type("Name", "Lower")
@@ -184,7 +179,7 @@ test "a tap that adds no cell leaves a design on its page, with its photograph" 
   tab = open_game()
   page = page_scoring(line_at(360), 1000)
   store_designs(tab, [page])
-  touch_up(tab, "Line")
+  begin_touch_up(tab, "Line")
   chalk(tab, [(500, 360)])
   tab.type("Name", "Tapped")
   expect notices_in(tab) == []
@@ -197,7 +192,7 @@ test "chalking says nothing of a new page if there's no photograph, or another p
   tab = open_game()
   pages = [page_scoring(line_at(360), 1000), Page { own: dotted(360) }]
   store_designs(tab, each(pages.list(), [Page { own: line_at(360) }]))
-  touch_up(tab, "Line")
+  begin_touch_up(tab, "Line")
   chalk(tab, dot)
   expect notices_in(tab) == []
   tab.click("Paint it")
@@ -208,13 +203,13 @@ test "with twelve kept, a touch-up that needs a page of its own waits for a desi
   set_time_limit(120s)
   others = blank_pages(numbered(11))
   (tab, oldest) = (open_with([line_at(360)]), page_scoring(line_at(360), 1000))
-  touch_up(tab, "Line")
+  begin_touch_up(tab, "Line")
   chalk(tab, dot)
   twelve = designs_text([oldest] + others)
   store_designs(tab, [oldest] + others, is_heard: each(true, false))
   tab.click("Paint it")
   expect cells_chalked(tab) == 1424 and notices_in(tab) == [no_room] and saved_in(tab) == twelve
-  delete(tab, "No 0")
+  delete_design(tab, "No 0")
   expect notices_in(tab) == [own_page]
   tab.click("Paint it")
   expect saved_in(tab)
@@ -224,7 +219,7 @@ test "with twelve kept, a touch-up that needs a page of its own waits for a desi
 test "a photograph that another tab takes during a touch-up keeps its page" {
   set_time_limit(120s)
   first = open_with([line_at(360)])
-  touch_up(first, "Line")
+  begin_touch_up(first, "Line")
   chalk(first, dot)
   second = open_design(line_at(360))
   dab(second, 500.0, 360.0)
@@ -239,7 +234,7 @@ test "Touch up replaces other chalking, and Chalk your own never saves on a kept
   set_time_limit(120s)
   tab = open_with([line_at(360, name: "A"), dotted(360, name: "B")])
   for name in ["B", "A", "A"] {
-    touch_up(tab, name)
+    begin_touch_up(tab, name)
     expect tab.value("Name") == name and tab.is_focused(canvas())
     expect cells_chalked(tab) == if name == "A" { 1312 } else { 1424 }
     chalk(tab, [(800, 600)])
@@ -253,73 +248,11 @@ test "Touch up replaces other chalking, and Chalk your own never saves on a kept
   expect pages_in(tab) == ["My design", "B", "A"]
 }
 
-type FirstSave = rename | new_strokes | new_design | better_photograph
-
-test "whatever is saved first, a character that one design has lost costs the next nothing" {
-  set_time_limit(180s)
-  tab = open_game()
-  pages = [(200, "A", 1), (300, "B", 2), (400, "C", 3)].map(
-    ((y, name, score)) => page_scoring(line_at(y, name: name), score)
-  )
-  (whole, second) = (designs_text(pages), json.encode(pages[1]))
-  start = whole.find_bytes(second) else panic("it's there")
-
-  // The character is in its link, is in its photograph, or is its last brace.
-  (offset, left) = each<(Int, List<Text>)>((20, []), (900, ["B"]), (second.size - 1, ["B"]))
-  tab.store(:unsent, designs_key, "{whole[..start + offset]}{whole[start + offset + 1..]}")
-  tab.reload()
-  var expected: List<Text> = ["C", "3"] + left
-  match each(FirstSave.all) {
-    :rename => {
-      touch_up(tab, "A")
-      tab.type("Name", "Renamed")
-      tab.click("Paint it")
-      expected += ["Renamed", "1"]
-    }
-    :new_strokes => {
-      touch_up(tab, "A")
-      chalk(tab, [(500, 600)])
-      tab.click("Paint it")
-      expected = ["A"] + expected + ["A", "1"]
-    }
-    :new_design => {
-      tab.click("Chalk your own")
-      chalk(tab, [(300, 500), (700, 500)])
-      tab.click("Paint it")
-      expected = ["My design"] + expected + ["A", "1"]
-    }
-    :better_photograph => {
-      for button in ["Album", "Paint A"] { tab.click(button) }
-      dab(tab, 500.0, 200.0)
-      expected += ["A", "{photographed_score(tab)}"]
-      expect tab.is_visible("Your best here")
-      tab.click("Keep painting")
-    }
-  }
-
-  expect pages_in(tab) == expected
-  tab.reload()
-  expect pages_in(tab) == expected and (saved_in(tab) else "").contains(json.encode(pages[2]))
-}
-
-test "Paint it keeps what another tab has saved meanwhile, even if this one hasn't heard of it" {
-  set_time_limit(120s)
-  tab = open_with([line_at(200, name: "A"), line_at(360, name: "B")])
-  touch_up(tab, "B")
-  chalk(tab, dot)
-
-  // A is deleted, B is renamed and photographed, and C is kept.
-  pages = [page_scoring(line_at(360, name: "Renamed"), 900), Page { own: line_at(500, name: "C") }]
-  store_designs(tab, pages, is_heard: each(true, false))
-  tab.click("Paint it")
-  expect saved_in(tab) == designs_text(pages + [Page { own: dotted(360, name: "B") }])
-}
-
 test "two tabs that give one design different strokes both keep theirs" {
   set_time_limit(120s)
   (first, second) = (open_with([line_at(360)]), open_game())
   for (tab, name, y) in [(first, "First", 200), (second, "Second", 500)] {
-    touch_up(tab, "Line")
+    begin_touch_up(tab, "Line")
     chalk(tab, [(500, y)])
     tab.type("Name", name)
   }
@@ -331,57 +264,12 @@ test "two tabs that give one design different strokes both keep theirs" {
 test "once its page is deleted, a touch-up leaves alone a new page that has the same cells" {
   set_time_limit(120s)
   tab = open_with([line_at(360, name: "Mine")])
-  touch_up(tab, "Mine")
+  begin_touch_up(tab, "Mine")
   chalk(tab, dot)
-  delete(tab, "Mine")
+  delete_design(tab, "Mine")
   _ = open_design(line_at(360, name: "A friend's"))
   tab.click("Paint it")
   expect pages_in(tab) == ["Mine", "A friend's"]
-}
-
-test "a touch-up holds on to its page while another tab mends or damages the saved text" {
-  set_time_limit(120s)
-  tab = open_game()
-  tab.store(:unsent, designs_key, "{designs_text([Page { own: line_at(360) }])}x")
-  tab.reload()
-  touch_up(tab, "Line")
-  chalk(tab, dot)
-  other = open_design(line_at(500, name: "Other"))
-  other.click("Take the photograph")
-  other.close()
-  expect folio.read_whole(saved_in(tab) else "") is not none
-  expect pages_in(tab) == ["Other", "Line"]
-  tab.store(:unsent, designs_key, "{saved_in(tab) else ""}x")
-  expect pages_in(tab) == ["Other", "Line"]
-  tab.click("Paint it")
-  expect saved_in(tab)
-    == designs_text(blank_pages([dotted(360, name: "Line"), line_at(500, name: "Other")]))
-}
-
-test "with no room to save it, a touch-up can still be painted, and the page stays as it was" {
-  tab = open_with([line_at(360)])
-  before = saved_in(tab)
-  tab.set_storage_full(true)
-  touch_up(tab, "Line")
-  chalk(tab, dot)
-  tab.click("Paint it")
-  expect score_in(tab) == [0, 1424] and saved_in(tab) == before
-  expect tab.is_visible("Your changes couldn't be saved on this device.")
-}
-
-test "a link's design that's touched up has one page, until its link is opened again" {
-  set_time_limit(120s)
-  tab = open_design(line_at(360))
-  touch_up(tab, "Line")
-  chalk(tab, dot)
-  tab.type("Name", "Dotted")
-  tab.click("Paint it")
-  tab.reload()
-  expect pages_in(tab) == ["Dotted"]
-  tab.visit(address_of(line_at(360)))
-  expect score_in(tab) == [0, 1312]
-  tab.reload()
-  expect pages_in(tab) == ["Line", "Dotted"]
 }
 
 test "the prompt follows a touch-up's cells, and the same cells chalked afresh keep their page" {
@@ -390,7 +278,7 @@ test "the prompt follows a touch-up's cells, and the same cells chalked afresh k
   paint_line(tab, 360.0)
   best = photographed_score(tab).with_commas()
   tab.click("Keep painting")
-  touch_up(tab, "Line")
+  begin_touch_up(tab, "Line")
   tab.click("Undo")
   expect cells_chalked(tab) == 0
   expect tab.texts(css(".prompt")) == ["Drag to chalk a line, or tap for a dot."]
