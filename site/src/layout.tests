@@ -1,7 +1,9 @@
 // What has to be in view, in any window from 320 by 480 or 568 by 320 up.
 import random
 import test_tabs { BoundingBox, BrowserTab, css, role, wait }
-import ./player { address_of, canvas, chalk, dab, move_to, open_design, open_game, paint_line }
+import ./player {
+  address_of, canvas, chalk, dab, figures_in, move_to, open_design, open_game, paint_line,
+}
 import ./rules/courtyard { bucket_radius }
 import ./rules/drags { line_at, numbered }
 import ./rules/grid
@@ -14,8 +16,8 @@ with test_tabs
 
 // The smallest windows, some common ones, and those on each side of a change in the layout.
 const windows = [
-  (320, 480), (320, 1000), (390, 664), (480, 480), (481, 480), (521, 521), (522, 521), (568, 320),
-  (667, 375), (740, 740), (742, 741), (820, 1100), (844, 390), (1000, 320), (1000, 520),
+  (320, 480), (320, 1000), (360, 640), (390, 664), (480, 480), (481, 480), (521, 521), (522, 521),
+  (568, 320), (667, 375), (740, 740), (742, 741), (820, 1100), (844, 390), (1000, 320), (1000, 520),
   (1000, 521), (1200, 1200), (1366, 650), (1366, 800), (1920, 1080),
 ]
 
@@ -113,6 +115,12 @@ test "every courtyard begins with the shutter in view, in a window of any shape"
   tab = open_game()
   (width, height) = each(windows)
   tab.resize(width, height)
+  expect_ready_to_paint(tab, width, height)
+  expect not tab.overflows_horizontally(css("html"))
+
+  // The pointer still lands where it points.
+  dab(tab, 715.0, 360.0)
+  expect figures_in(tab, ".sum")[0] > 60
   for place in Place.all {
     tab.click(place.title)
     expect_ready_to_paint(tab, width, height)

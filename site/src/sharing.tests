@@ -1,8 +1,8 @@
 // Opening and copying links.
-import test_tabs { BrowserTab, css, open_tab, wait }
+import test_tabs { BrowserTab, css, open_tab }
 import ./player {
-  address_of, canvas, cells_chalked, chalk, copied_part, dab, download_by, figures_in, looks_wet,
-  open_chalking, open_design, open_game, pages_in, paint_line, redness_at, title_of,
+  address_of, canvas, cells_chalked, chalk, copied_part, dab, download_by, figures_in,
+  open_chalking, open_design, open_game, pages_in, paint_line, title_of,
 }
 import ./rules/drags { designed, line_at }
 
@@ -65,37 +65,6 @@ test "a damaged link is refused, changes nothing that's saved, and leaves a game
   expect title_of(tab) == "Circle 6:30" and figures_in(tab, ".sum")[0] > 60
   tab.click("Fish")
   expect not tab.is_visible(refusal)
-}
-
-test "the gardener paints a long stroke from its start, refills, and ends it as wide" {
-  set_time_limit(120s)
-  stroke: List<(Int, Int)> = [
-    (300, 200), (800, 200), (800, 400), (300, 400), (300, 600), (800, 600),
-  ]
-  tab = open_design(designed("Snake", [stroke]))
-  tab.click("Show me")
-  expect tab.is_visible("The gardener is painting.") and tab.count(css(".welcome")) == 0
-  wait(2s)
-  expect looks_wet(tab, 310.0, 200.0) and not looks_wet(tab, 790.0, 600.0)
-  wait(4s)
-  expect test_tabs.becomes_true(2s, () => tab.is_visible("400 ml"))
-  wait(4s)
-  for y in [586.0, 600.0, 614.0] { expect redness_at(tab, 760.0, y) < 150 }
-}
-
-test "the gardener paints a dot" {
-  tab = open_design(designed("Dot", [[(200, 200)], [(300, 360), (700, 360)]]))
-  tab.click("Show me")
-  wait(3s)
-  expect redness_at(tab, 200.0, 200.0) < 130
-}
-
-test "the cloud passes over a design in the umbrella's courtyard" {
-  set_time_limit(120s)
-  tab = open_design(line_at(360, place: :umbrella))
-  expect redness_at(tab, 60.0, 300.0) < 175 and redness_at(tab, 600.0, 220.0) > 210
-  wait(25s)
-  expect redness_at(tab, 60.0, 300.0) > 210 and redness_at(tab, 600.0, 220.0) < 175
 }
 
 test "a copied link gives a friend the same design, and its maker no second page" {

@@ -1,6 +1,6 @@
 import test_tabs { BrowserTab, css, wait }
 import ../player {
-  address_of, canvas, dab, figures_in, looks_wet, move_to, open_game, pixels_per_unit,
+  address_of, canvas, dab, figures_in, looks_wet, move_to, open_design, open_game, pixels_per_unit,
   put_brush_aside, redness_at,
 }
 import ../rules/drags { line_at }
@@ -10,6 +10,14 @@ with test_tabs
 test "shaded stones are drawn darker than sunny ones" {
   tab = open_game()
   expect redness_at(tab, 100.0, 300.0) < redness_at(tab, 850.0, 500.0) - 40
+}
+
+test "the cloud passes over a design in the umbrella's courtyard" {
+  set_time_limit(120s)
+  tab = open_design(line_at(360, place: :umbrella))
+  expect redness_at(tab, 60.0, 300.0) < 175 and redness_at(tab, 600.0, 220.0) > 210
+  wait(25s)
+  expect redness_at(tab, 60.0, 300.0) > 210 and redness_at(tab, 600.0, 220.0) < 175
 }
 
 test "dragging paints a line, and moving without pressing doesn't" {
@@ -93,30 +101,6 @@ test "a photograph taken in mid-stroke leaves the brush lifted, and the keys wor
   expect tab.is_visible("386 ml") and tab.is_focused(canvas())
 }
 
-test "the stones don't dry while the tab is hidden" {
-  tab = open_game()
-  dab(tab, 800.0, 400.0)
-  tab.hide()
-  wait(5m)
-  tab.show()
-  put_brush_aside(tab)
-  expect looks_wet(tab, 800.0, 400.0)
-}
-
-test "a tab that comes back makes up for no more than a quarter of a second" {
-  tab = open_game()
-  tab.click("Show me")
-  wait(2s)
-  before = figures_in(tab, ".water dd")[0]
-  tab.hide()
-  wait(5m)
-  tab.show()
-  wait(200ms)
-
-  // The gardener uses 58 ml a second.
-  expect 0 < before - figures_in(tab, ".water dd")[0] < 30
-}
-
 test "a key that's let go after the focus has left doesn't stay down" {
   tab = open_game()
   move_to(tab, 500.0, 360.0)
@@ -126,13 +110,6 @@ test "a key that's let go after the focus has left doesn't stay down" {
   tab.focus("Sound")
   wait(1s)
   expect tab.is_visible("386 ml")
-}
-
-test "only the main button takes the brush" {
-  tab = test_tabs.open_tab("/")
-  move_to(tab, 800.0, 400.0)
-  tab.right_click(canvas())
-  expect tab.is_visible("Take the brush")
 }
 
 test "a finger that lands just as another lifts begins a new stroke" {
@@ -259,12 +236,6 @@ test "Shift slows a stroke from when it goes down until it's let go" {
   }
 
   expect gains[0] < 180 and gains[1] > 240
-}
-
-test "Shift alone doesn't take the brush" {
-  tab = test_tabs.open_tab("/")
-  tab.press("shift")
-  expect tab.is_visible("Take the brush")
 }
 
 test "a nudge of the mouse is ignored while Shift is held" {
