@@ -14,10 +14,12 @@ import ./saved_designs
 const middle = at(grid.width, grid.height) / 2.0
 
 // The cells to show in chalk, unless the design is the courtyard's own.
-pub live own_cells: List<Bool>? = match (draft.chalking, game.subject) {
-  (some(chalking), _) => chalking.covers(game.subject.place().bucket)
-  (none, :own(own)) => own.design().covers
-  (none, :given(_)) => none
+pub live own_cells: List<Bool>? = if draft.chalking is some(chalking) {
+  chalking.covers(game.subject.place().bucket)
+} else if game.subject is :own(own) {
+  own.design().covers
+} else {
+  none
 }
 
 // This is worked out apart, since it's too slow to do at each move of the chalk.

@@ -13,7 +13,7 @@ pub var name = ""
 // The kept design that's being touched up, whose page "Paint it" saves on.
 pub var original: OwnDesign? = none
 
-// It never replaces chalking, so that only `discard` has to be watched by the page's claims.
+// A second call wipes nothing, since the page's claim about who ends chalking wouldn't see it.
 pub fn open() {
   if @chalk is none { @chalk = Chalk() }
 }

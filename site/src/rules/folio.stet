@@ -103,11 +103,11 @@ pub fn Folio.admit(edit self, linked: [OwnDesign]) {
   for own in linked { _ = @keep(own) }
 }
 
-// What a touch-up of a photographed design depends on: the cells of each page in its courtyard.
-// Chalking's prompt and `touch_up` both go by this.
+// Decides whether a touch-up of a photographed design needs a page of its own, both for chalking's
+// prompt and for `touch_up`. It holds the cells of each page in the design's courtyard.
 pub type Outlook { kept_cells: List<List<Bool>> }
 
-// The photograph is of its page's cells, so cells that no page has can't take their place.
+// Cells that no page has yet would leave the photograph with a design that it wasn't painted for.
 pub fn Outlook.needs_own_page(self, cells: List<Bool>) -> Bool { not @kept_cells.has(cells) }
 
 // Returns none if the design has no page or no photograph, and so no touch-up needs another page.
